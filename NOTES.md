@@ -1,0 +1,26 @@
+# Notes
+
+## Open questions
+SPEC.md is silent on these. Each has the answer that the program takes for now.
+
+- **What is the smoothness limit a limit on?** The share of refreshes that repeat a frame. Judder
+  and the longest freeze are reported, but don't decide the recommendation.
+- **Which delay decides?** The mean, over the frames that were shown, of the time from the start of
+  drawing to the refresh that first shows the frame. The worst delay is only reported.
+- **Does a slow frame belong to a frame or to a moment?** To a frame: every arrangement draws each
+  recorded time once, in order. A mailbox never waits, so it gets through the recording in fewer
+  refreshes, and the same hitches are a larger share of them. If the real hitches come by the clock,
+  as an autosave does, that overstates the mailbox's share of repeats. Mending it would need
+  recordings with timestamps.
+- **What if nothing meets the limit?** Nothing is recommended, and the report says what limit the
+  smoothest arrangement would meet.
+
+## Rules that must always hold
+1. A buffer is never drawn into while it's on screen, or while it holds a frame that's waiting.
+2. Frames never appear out of order, or before they're finished.
+3. Every recorded frame is counted exactly once: as shown, discarded or pending.
+4. The recommendation meets my limit, and nothing else that meets it has a lower measured delay. If
+   anything meets the limit, I get a recommendation.
+5. A late start is planned only from frames that were already drawn, and it doesn't cost a frame its
+   refresh unless that frame's time was outside the prediction.
+6. A recording that can't be understood is refused. I never get a report on a part of it.
