@@ -7,6 +7,7 @@ pub const second = 1000 * millisecond
 pub const max_draw_time = 3600 * second
 
 pub type DrawTime = Int where 0 <= it <= max_draw_time
+pub type Period = Int where 1 <= it <= second  // The time from one refresh to the next.
 
 // Writes nanoseconds as milliseconds, to the nearest hundredth.
 pub fn ms_text(nanoseconds: Int) -> Text {

@@ -1,0 +1,103 @@
+// Plays drawing times through one arrangement of buffers, against a display that refreshes at every
+// multiple of its period. Times are in nanoseconds.
+//
+// The pen is read as a frame begins, and one frame is drawn at a time. Events at the same instant
+// happen in this order: a frame finishes, the display refreshes, and the next frame begins.
+import ./meter { Meter, Reading }
+import ./swap_chain { BufferCount, SwapChain }
+import ./units { DrawTime, Period, second }
+
+// A 64-bit count of nanoseconds ends at 292 years.
+const max_clock = 100 * 365 * 24 * 3600 * second
+
+pub data TooLong {}
+
+pub table Arrangement | title: Str {
+  double              | "double buffer"
+  queue               | "queue"
+}
+
+pub data Setup { period: Period, queue_buffers: BufferCount }
+
+pub table buffer_count(arrangement: Arrangement, setup: Setup) -> BufferCount {
+  :double | _ => 2
+  :queue  | _ => setup.queue_buffers
+}
+
+pub data Outcome {
+  arrangement: Arrangement,
+  buffers: BufferCount,
+  shown: Int,
+  pending: Int,
+  seen: Reading,
+}
+
+pub type Replay {
+  arrangement: Arrangement,
+  period: Period,
+  chain: SwapChain,
+  meter: Meter,
+  now: Int = 0,  // When the last frame was finished.
+  next_refresh: Int,
+}
+
+pub fn Replay.new(arrangement: Arrangement, setup: Setup) -> Replay {
+  claim result.frames() == 0
+
+  Replay {
+    arrangement,
+    period: setup.period,
+    chain: SwapChain(buffer_count(arrangement, setup)),
+    meter: Meter(),
+    next_refresh: setup.period,
+  }
+}
+
+// How many frames have been drawn.
+pub fn Replay.frames(self) -> Int { @chain.begun }
+
+pub fn Replay.draw(edit self, time: DrawTime) {
+  claim if succeeds { @frames() == old @frames() + 1 }
+
+  if @now > max_clock { fail TooLong {} }
+
+  // If every buffer is in use then a frame is waiting, so the next refresh frees one.
+  begin = if @chain.free.is_empty() { @next_refresh } else { @now }
+  @refresh_through(begin)
+  @chain.begin_frame(begin)
+
+  @now = begin + time
+  @refresh_through(@now - 1)
+  @chain.finish_frame()
+}
+
+// Runs every refresh up to and including `time`. A long stall takes no longer than a short one.
+fn Replay.refresh_through(edit self, time: Int) {
+  claim @frames() == old @frames()
+
+  while @next_refresh <= time {
+    if @chain.waiting.is_empty() {
+      @next_refresh = (time + 1).round_up(@period)
+      return
+    }
+
+    @chain.flip()
+    @meter.record(@chain.on_screen.began_at, @next_refresh)
+    @next_refresh += @period
+  }
+}
+
+// Ends the replay at the first refresh that could show the last frame. Returns none if no frame was
+// drawn.
+pub fn Replay.finish(take self) -> Outcome? {
+  claim if result is some(outcome) { outcome.shown + outcome.pending == old @frames() }
+
+  @refresh_through(@next_refresh)
+  Outcome {
+    arrangement: @arrangement,
+    buffers: @chain.buffer_count,
+    shown: @chain.shown,
+    pending: @chain.pending(),
+    seen: try @meter.reading(@period),
+  }
+}
