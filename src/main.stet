@@ -1,12 +1,24 @@
 // The command. This is the only module that reads or prints anything.
 import cli
 import io
+import ./comparison { Comparison }
+import ./display { Display, Hertz, PixelBytes, Pixels }
 import ./recording
-import ./units { DrawTime, ms_text }
+import ./replay { Setup, TooLong }
+import ./report
+import ./swap_chain { max_buffers }
+import ./units { DrawTime }
+
+type QueueBuffers = Int where 3 <= it <= max_buffers
 
 // Replays a viewport's drawing times through several display buffer arrangements.
 data Options {
-  file: cli.FileOrDash?,  // one drawing time on each line, in ms (default: standard input)
+  file: cli.FileOrDash?,        // one drawing time on each line, in ms (default: standard input)
+  hz: Hertz = 60,               // the display's refresh rate
+  queue: QueueBuffers = 3,      // buffers in the longer queue, counting the one on screen
+  width: Pixels = 1920,         // the viewport's width in pixels
+  height: Pixels = 1080,        // the viewport's height in pixels
+  pixel_bytes: PixelBytes = 4,  // bytes in a pixel
 }
 
 Options is cli.Cli { file as "FILE" }
@@ -24,22 +36,26 @@ fn each_draw_time<E>(file: cli.FileOrDash?, handle: fn(DrawTime) fails E) {
 
 fn main() -> u8 {
   options = cli.read<Options>("framequeue") catch e { return cli.report(e) }
-  var frames = 0, slowest = 0
-  each_draw_time(options.file, time => {
-    frames += 1
-    slowest = max(slowest, time)
-  }) catch e {
+  display = Display {
+    hz: options.hz,
+    width: options.width,
+    height: options.height,
+    pixel_bytes: options.pixel_bytes,
+  }
+
+  var comparison = Comparison(Setup { period: display.period(), queue_buffers: options.queue })
+  each_draw_time(options.file, time => comparison.add(time)) catch e {
     return match e {
       Refused(bad) => io.report(2, "framequeue: line {bad.line_number}: {bad.reason.message}")
+      TooLong(_) => io.report(2, "framequeue: the replay would last over 100 years")
       io.Error(reason) => io.report(2, "framequeue: {reason}")
     }
   }
 
-  if frames == 0 {
-    return io.report(2, "framequeue: the recording has no drawing times")
-  }
+  results =
+    comparison.finish() else return io.report(2, "framequeue: the recording has no drawing times")
 
-  io.write_stdout("{frames} frames, the slowest in {ms_text(slowest)}\n") catch e {
+  io.write_stdout(report.text(results, display)) catch e {
     return io.report(3, "framequeue: the report was lost: {e}")
   }
 

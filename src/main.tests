@@ -12,9 +12,44 @@ fn refusal(message: Str) -> CommandResult {
 test "a recording comes from a file or from standard input" with scenarios {
   with_tool(() => {
     from_file = run_command("in")
-    expect from_file == CommandResult { stdout: "3 frames, the slowest in 12.50 ms\n" }
+    expect from_file.stdout.starts_with("Recording: 3 frames, drawn in 6.50 ms on average\n")
     expect run_command("", input: "4\n12.5\n3\n") == from_file
     expect run_command("-", input: "4\n12.5\n3\n") == from_file
+  })
+}
+
+// The numbers here were worked out by hand.
+test "the whole report" with scenarios {
+  expected = """
+    Recording: 6 frames, drawn in 4.17 ms on average
+    Display: 100 Hz (a refresh every 10.00 ms), 1024x512, 8 bytes a pixel
+
+    arrangement       delay     worst  repeated    freeze   judder
+    double buffer  11.67 ms  20.00 ms    1 of 7  20.00 ms  4.00 ms
+    queue          16.60 ms  20.00 ms    0 of 5  10.00 ms  3.75 ms
+
+    arrangement    shown  pending  buffers    memory
+    double buffer      6        0        2   8.0 MiB
+    queue              5        1        3  12.0 MiB
+
+    delay     from reading the pen to showing the frame: the mean, and then the worst
+    repeated  refreshes that showed no new frame
+    freeze    the longest that one frame stayed on screen
+    judder    the mean change in delay from one shown frame to the next
+    """
+
+  with_tool(() => {
+    options = "--hz 100 --width 1024 --height 512 --pixel-bytes 8"
+    expect run_command(options, input: "2\n2\n2\n15\n2\n2\n")
+      == CommandResult { stdout: "{expected}\n" }
+  })
+}
+
+test "an option that's out of range is refused" with scenarios {
+  with_tool(() => {
+    expect run_command("in --hz 0") == refusal("--hz must be 1 to 10000 (see --help)")
+    expect run_command("in --queue 2") == refusal("--queue must be 3 to 16 (see --help)")
+    expect run_command("in --width 0") == refusal("--width must be 1 to 1000000 (see --help)")
   })
 }
 

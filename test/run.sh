@@ -4,4 +4,4 @@ set -eu
 
 printf '4\n12.5\n3\n' > times
 "$PROGRAM" times > out
-grep -q '^3 frames' out
+grep -q '^Recording: 3 frames' out

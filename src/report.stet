@@ -1,0 +1,65 @@
+// Words the results of a comparison for a person to read.
+import unicode { Align }
+import ./comparison { Results }
+import ./display { Display }
+import ./replay { Outcome }
+import ./units { ms_text }
+
+const legend = """
+  delay     from reading the pen to showing the frame: the mean, and then the worst
+  repeated  refreshes that showed no new frame
+  freeze    the longest that one frame stayed on screen
+  judder    the mean change in delay from one shown frame to the next
+  """
+
+pub fn text(results: Results, display: Display) -> Text {
+  parts = [
+    heading(results, display),
+    smoothness_table(results.outcomes),
+    frames_table(results.outcomes, display),
+    "{legend}\n",
+  ]
+
+  parts.join("\n")
+}
+
+fn heading(results: Results, display: Display) -> Text {
+  frames = results.frames.with_noun("frame", "frames")
+  hz = display.hz.text().without_trailing_zeros()
+  "Recording: {frames}, drawn in {ms_text(results.mean_draw_time)} on average\n"
+    + "Display: {hz} Hz (a refresh every {ms_text(display.period())}), "
+    + "{display.width}x{display.height}, {display.pixel_bytes.with_noun("byte", "bytes")} a pixel\n"
+}
+
+fn smoothness_table(outcomes: [Outcome]) -> Text {
+  format(["arrangement", "delay", "worst", "repeated", "freeze", "judder"], outcomes, outcome => {
+    seen = outcome.seen
+    [
+      ms_text(seen.mean_delay),
+      ms_text(seen.worst_delay),
+      "{seen.repeats} of {seen.refreshes}",
+      ms_text(seen.longest_hold),
+      ms_text(seen.judder),
+    ]
+  })
+}
+
+fn frames_table(outcomes: [Outcome], display: Display) -> Text {
+  format(["arrangement", "shown", "pending", "buffers", "memory"], outcomes, outcome => [
+    "{outcome.shown}",
+    "{outcome.pending}",
+    "{outcome.buffers}",
+    mebibytes_text(display.memory(outcome.buffers)),
+  ])
+}
+
+// Lays out a row for each outcome, which begins with its arrangement's title.
+fn format(take header: List<Text>, outcomes: [Outcome], cells: fn(Outcome) -> List<Text>) -> Text {
+  alignments = List.filled_by(header.size, at => if at == 0 { Align.left } else { Align.right })
+  var rows: List<List<Text>> = [header]
+  for outcome in outcomes { rows.push(["{outcome.arrangement.title}"] + cells(outcome)) }
+
+  unicode.format_table(rows, alignments)
+}
+
+fn mebibytes_text(bytes: Int) -> Text { "{(F64(bytes) / 1_048_576.0).to_fixed(1)} MiB" }
