@@ -27,10 +27,12 @@ test "the whole report" with scenarios {
     arrangement       delay     worst  repeated    freeze   judder
     double buffer  11.67 ms  20.00 ms    1 of 7  20.00 ms  4.00 ms
     queue          16.60 ms  20.00 ms    0 of 5  10.00 ms  3.75 ms
+    mailbox         6.50 ms   7.00 ms    1 of 3  20.00 ms  1.00 ms
 
-    arrangement    shown  pending  buffers    memory
-    double buffer      6        0        2   8.0 MiB
-    queue              5        1        3  12.0 MiB
+    arrangement    shown  discarded  pending  buffers    memory
+    double buffer      6          0        0        2   8.0 MiB
+    queue              5          0        1        3  12.0 MiB
+    mailbox            2          4        0        3  12.0 MiB
 
     delay     from reading the pen to showing the frame: the mean, and then the worst
     repeated  refreshes that showed no new frame

@@ -1,19 +1,20 @@
 // A slow and obvious version of the replay, which shares no code with it. It steps through every
 // tick of a clock, counts buffers without naming them, and writes down what each refresh shows.
 
-pub data Rules { period: Int, buffers: Int }
+pub data Rules { period: Int, buffers: Int, is_mailbox: Bool = false }
 
 pub data Run {
   began_at: List<Int> = [],  // For each frame.
   screen: List<Int?> = [],   // The frame that each refresh showed.
   waiting: List<Int> = [],
+  discarded: List<Int> = [],
 }
 
 pub fn run(times: [Int], rules: Rules) -> Run {
   var run = Run {}, finishes_at: Int? = none, tick = 0
   loop {
     if finishes_at == tick {
-      run.finish()
+      run.finish(rules)
       finishes_at = none
     }
 
@@ -28,14 +29,17 @@ pub fn run(times: [Int], rules: Rules) -> Run {
         and 1 + run.waiting.size < rules.buffers {
       time = times[run.began_at.size]
       run.began_at.push(tick)
-      if time == 0 { run.finish() } else { finishes_at = tick + time }
+      if time == 0 { run.finish(rules) } else { finishes_at = tick + time }
     }
 
     tick += 1
   }
 }
 
-fn Run.finish(edit self) { @waiting.push(@began_at.size - 1) }
+fn Run.finish(edit self, rules: Rules) {
+  if rules.is_mailbox { @discarded.append(replace(edit @waiting, [])) }
+  @waiting.push(@began_at.size - 1)
+}
 
 // What each refresh showed, once there was anything to show.
 pub fn Run.pictures(self) -> List<Int> { @screen.filter_map(frame => frame) }

@@ -4,7 +4,7 @@
 // The pen is read as a frame begins, and one frame is drawn at a time. Events at the same instant
 // happen in this order: a frame finishes, the display refreshes, and the next frame begins.
 import ./meter { Meter, Reading }
-import ./swap_chain { BufferCount, SwapChain }
+import ./swap_chain { BufferCount, Keeps, SwapChain }
 import ./units { DrawTime, Period, second }
 
 // A 64-bit count of nanoseconds ends at 292 years.
@@ -12,22 +12,25 @@ const max_clock = 100 * 365 * 24 * 3600 * second
 
 pub data TooLong {}
 
-pub table Arrangement | title: Str {
-  double              | "double buffer"
-  queue               | "queue"
+pub table Arrangement | title: Str      | keeps: Keeps {
+  double              | "double buffer" | :every_frame
+  queue               | "queue"         | :every_frame
+  mailbox             | "mailbox"       | :newest
 }
 
 pub data Setup { period: Period, queue_buffers: BufferCount }
 
 pub table buffer_count(arrangement: Arrangement, setup: Setup) -> BufferCount {
-  :double | _ => 2
-  :queue  | _ => setup.queue_buffers
+  :double  | _ => 2
+  :queue   | _ => setup.queue_buffers
+  :mailbox | _ => 3
 }
 
 pub data Outcome {
   arrangement: Arrangement,
   buffers: BufferCount,
   shown: Int,
+  discarded: Int,
   pending: Int,
   seen: Reading,
 }
@@ -47,7 +50,7 @@ pub fn Replay.new(arrangement: Arrangement, setup: Setup) -> Replay {
   Replay {
     arrangement,
     period: setup.period,
-    chain: SwapChain(buffer_count(arrangement, setup)),
+    chain: SwapChain(buffer_count(arrangement, setup), arrangement.keeps),
     meter: Meter(),
     next_refresh: setup.period,
   }
@@ -90,13 +93,16 @@ fn Replay.refresh_through(edit self, time: Int) {
 // Ends the replay at the first refresh that could show the last frame. Returns none if no frame was
 // drawn.
 pub fn Replay.finish(take self) -> Outcome? {
-  claim if result is some(outcome) { outcome.shown + outcome.pending == old @frames() }
+  claim if result is some(outcome) {
+    outcome.shown + outcome.discarded + outcome.pending == old @frames()
+  }
 
   @refresh_through(@next_refresh)
   Outcome {
     arrangement: @arrangement,
     buffers: @chain.buffer_count,
     shown: @chain.shown,
+    discarded: @chain.discarded,
     pending: @chain.pending(),
     seen: try @meter.reading(@period),
   }

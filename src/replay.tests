@@ -36,6 +36,13 @@ test "a queue hides a hitch that two buffers show" {
   expect queued.seen.repeats == 0 and queued.shown == 5 and queued.pending == 1
 }
 
+test "a mailbox trades wasted frames for delay" {
+  // These finish at 3, 6, 9 and so on. The refreshes show those that began at 6, 15 and 27.
+  outcome = play(:mailbox, List.filled(10, 3))
+  expect outcome.shown == 3 and outcome.discarded == 7 and outcome.pending == 0
+  expect outcome.seen.mean_delay == 4 and outcome.seen.worst_delay == 5
+}
+
 test "a frame that finishes exactly at a refresh makes it" {
   expect play(:double, [10, 10, 10]).seen.repeats == 0
   expect play(:double, [11, 11, 11]).seen.repeats == 2
@@ -69,6 +76,7 @@ test "every arrangement matches the model" (
     rules = match arrangement {
       :double => model.Rules { period, buffers: 2 }
       :queue => model.Rules { period, buffers: queue_buffers }
+      :mailbox => model.Rules { period, buffers: 3, is_mailbox: true }
     }
 
     expect play(arrangement, times, Setup { period, queue_buffers })
@@ -87,6 +95,7 @@ fn modeled(arrangement: Arrangement, times: [Int], rules: model.Rules) -> Outcom
     arrangement,
     buffers: rules.buffers,
     shown: delays.size,
+    discarded: run.discarded.size,
     pending: run.waiting.size,
     seen: Reading {
       mean_delay: delays.sum() / delays.size,

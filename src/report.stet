@@ -45,12 +45,17 @@ fn smoothness_table(outcomes: [Outcome]) -> Text {
 }
 
 fn frames_table(outcomes: [Outcome], display: Display) -> Text {
-  format(["arrangement", "shown", "pending", "buffers", "memory"], outcomes, outcome => [
-    "{outcome.shown}",
-    "{outcome.pending}",
-    "{outcome.buffers}",
-    mebibytes_text(display.memory(outcome.buffers)),
-  ])
+  format(
+    ["arrangement", "shown", "discarded", "pending", "buffers", "memory"],
+    outcomes,
+    outcome => [
+      "{outcome.shown}",
+      "{outcome.discarded}",
+      "{outcome.pending}",
+      "{outcome.buffers}",
+      mebibytes_text(display.memory(outcome.buffers)),
+    ],
+  )
 }
 
 // Lays out a row for each outcome, which begins with its arrangement's title.

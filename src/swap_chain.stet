@@ -7,6 +7,9 @@ pub const max_buffers = 16
 pub type BufferCount = Int where 2 <= it <= max_buffers
 pub type Buffer = Int where 0 <= it < max_buffers
 
+// What happens to a waiting frame when a newer one is finished.
+pub type Keeps = every_frame | newest
+
 pub data Frame {
   number: Int,  // Frames are numbered from 1, in the order that they're begun.
   buffer: Buffer,
@@ -15,12 +18,14 @@ pub data Frame {
 
 pub type SwapChain {
   pub readonly buffer_count: BufferCount,
+  pub readonly keeps: Keeps,
   pub readonly on_screen: Frame,           // At first this is a blank frame, with the number 0.
   pub readonly waiting: List<Frame> = [],  // The finished frames, oldest first.
   pub readonly drawing: Frame? = none,
   pub readonly free: List<Buffer>,
   pub readonly begun: Int = 0,
   pub readonly shown: Int = 0,
+  pub readonly discarded: Int = 0,
 }
   // A buffer is never drawn into while it's on screen, or while it holds a waiting frame.
   claim if @drawing is some(frame) {
@@ -38,16 +43,20 @@ pub type SwapChain {
   }
 
   // Every frame is counted.
-  claim @begun == @shown + @pending()
+  claim @begun == @shown + @discarded + @pending()
 
-  // The frames after the one on screen are all there, in order.
-  claim @on_screen.number + @pending() == @begun
-  claim every at, frame in @waiting { frame.number == @on_screen.number + 1 + at }
+  // A queue discards nothing, and a mailbox holds one finished frame at most.
+  claim if @keeps is :newest { @waiting.size <= 1 } else { @discarded == 0 }
+
+  // The pending frames are the newest ones, in order, and the one on screen is older than them all.
+  claim @on_screen.number + @pending() <= @begun
+  claim every at, frame in @waiting { frame.number == @begun - @pending() + 1 + at }
   claim if @drawing is some(frame) { frame.number == @begun }
 
-pub fn SwapChain.new(buffer_count: BufferCount) -> SwapChain {
+pub fn SwapChain.new(buffer_count: BufferCount, keeps: Keeps) -> SwapChain {
   SwapChain {
     buffer_count,
+    keeps,
     on_screen: Frame { number: 0, buffer: 0, began_at: 0 },
     free: List.filled_by(buffer_count - 1, at => Buffer(at + 1)),
   }
@@ -75,6 +84,11 @@ pub fn SwapChain.finish_frame(edit self) {
   require @drawing is not none
 
   claim @on_screen == old @on_screen and @waiting.last() == old @drawing
+
+  if @keeps is :newest and @waiting.pop() is some(stale) {
+    @free.push(stale.buffer)
+    @discarded += 1
+  }
 
   frame = @drawing.take() else panic("a frame is being drawn")
   @waiting.push(frame)
