@@ -3,25 +3,29 @@ import cli
 import io
 import ./comparison { Comparison }
 import ./display { Display, Hertz, PixelBytes, Pixels }
+import ./forecast { Forecast, History }
 import ./recording
 import ./replay { Setup, TooLong }
 import ./report
 import ./swap_chain { max_buffers }
-import ./units { DrawTime }
+import ./units { DrawTime, Milliseconds }
 
 type QueueBuffers = Int where 3 <= it <= max_buffers
+type Margin = Milliseconds where 0 <= it <= 1000
 
 // Replays a viewport's drawing times through several display buffer arrangements.
 data Options {
   file: cli.FileOrDash?,        // one drawing time on each line, in ms (default: standard input)
   hz: Hertz = 60,               // the display's refresh rate
   queue: QueueBuffers = 3,      // buffers in the longer queue, counting the one on screen
+  history: History = 30,        // how many frames a late start's prediction looks back
+  margin: Margin = 1,           // ms that a late start adds to the slowest of those frames
   width: Pixels = 1920,         // the viewport's width in pixels
   height: Pixels = 1080,        // the viewport's height in pixels
   pixel_bytes: PixelBytes = 4,  // bytes in a pixel
 }
 
-Options is cli.Cli { file as "FILE" }
+Options is cli.Cli { file as "FILE", margin as "--margin MS" }
 
 type Refused { line_number: Int, reason: recording.BadLine }
 
@@ -43,7 +47,8 @@ fn main() -> u8 {
     pixel_bytes: options.pixel_bytes,
   }
 
-  var comparison = Comparison(Setup { period: display.period(), queue_buffers: options.queue })
+  setup = Setup { period: display.period(), queue_buffers: options.queue }
+  var comparison = Comparison(setup, Forecast(options.history, options.margin.units))
   each_draw_time(options.file, time => comparison.add(time)) catch e {
     return match e {
       Refused(bad) => io.report(2, "framequeue: line {bad.line_number}: {bad.reason.message}")

@@ -24,15 +24,19 @@ test "the whole report" with scenarios {
     Recording: 6 frames, drawn in 4.17 ms on average
     Display: 100 Hz (a refresh every 10.00 ms), 1024x512, 8 bytes a pixel
 
-    arrangement       delay     worst  repeated    freeze   judder
-    double buffer  11.67 ms  20.00 ms    1 of 7  20.00 ms  4.00 ms
-    queue          16.60 ms  20.00 ms    0 of 5  10.00 ms  3.75 ms
-    mailbox         6.50 ms   7.00 ms    1 of 3  20.00 ms  1.00 ms
+    arrangement                   delay     worst  repeated    freeze   judder
+    double buffer              11.67 ms  20.00 ms    1 of 7  20.00 ms  4.00 ms
+    queue                      16.60 ms  20.00 ms    0 of 5  10.00 ms  3.75 ms
+    mailbox                     6.50 ms   7.00 ms    1 of 3  20.00 ms  1.00 ms
+    double buffer, late start   9.83 ms  23.00 ms    2 of 8  30.00 ms  8.00 ms
+    queue, late start          11.00 ms  23.00 ms    2 of 7  30.00 ms  8.50 ms
 
-    arrangement    shown  discarded  pending  buffers    memory
-    double buffer      6          0        0        2   8.0 MiB
-    queue              5          0        1        3  12.0 MiB
-    mailbox            2          4        0        3  12.0 MiB
+    arrangement                shown  discarded  pending  buffers    memory
+    double buffer                  6          0        0        2   8.0 MiB
+    queue                          5          0        1        3  12.0 MiB
+    mailbox                        2          4        0        3  12.0 MiB
+    double buffer, late start      6          0        0        2   8.0 MiB
+    queue, late start              5          0        1        3  12.0 MiB
 
     delay     from reading the pen to showing the frame: the mean, and then the worst
     repeated  refreshes that showed no new frame
@@ -44,6 +48,18 @@ test "the whole report" with scenarios {
     options = "--hz 100 --width 1024 --height 512 --pixel-bytes 8"
     expect run_command(options, input: "2\n2\n2\n15\n2\n2\n")
       == CommandResult { stdout: "{expected}\n" }
+  })
+}
+
+test "the options reach the replay" with scenarios {
+  with_tool(() => {
+    // Without --history, the first frame would keep all ten from starting late.
+    input = "9.5\n" + "2\n".repeat(9)
+    report = run_command("--hz 100 --history 1 --margin 0.5 --queue 4", input: input).stdout
+    expect report.contains("double buffer, late start   4.00 ms")
+    expect report.contains(
+      "queue                          8          0        2        4  31.6 MiB"
+    )
   })
 }
 

@@ -3,6 +3,8 @@
 //
 // The pen is read as a frame begins, and one frame is drawn at a time. Events at the same instant
 // happen in this order: a frame finishes, the display refreshes, and the next frame begins.
+import ./forecast { Prediction }
+import ./late_start { OpenRefreshes }
 import ./meter { Meter, Reading }
 import ./swap_chain { BufferCount, Keeps, SwapChain }
 import ./units { DrawTime, Period, second }
@@ -12,18 +14,20 @@ const max_clock = 100 * 365 * 24 * 3600 * second
 
 pub data TooLong {}
 
-pub table Arrangement | title: Str      | keeps: Keeps {
-  double              | "double buffer" | :every_frame
-  queue               | "queue"         | :every_frame
-  mailbox             | "mailbox"       | :newest
+pub table Arrangement | title: Str                  | keeps: Keeps | starts_late: Bool {
+  double              | "double buffer"             | :every_frame | false
+  queue               | "queue"                     | :every_frame | false
+  mailbox             | "mailbox"                   | :newest      | false
+  late_double         | "double buffer, late start" | :every_frame | true
+  late_queue          | "queue, late start"         | :every_frame | true
 }
 
 pub data Setup { period: Period, queue_buffers: BufferCount }
 
 pub table buffer_count(arrangement: Arrangement, setup: Setup) -> BufferCount {
-  :double  | _ => 2
-  :queue   | _ => setup.queue_buffers
-  :mailbox | _ => 3
+  :double or :late_double | _ => 2
+  :queue or :late_queue   | _ => setup.queue_buffers
+  :mailbox                | _ => 3
 }
 
 pub data Outcome {
@@ -59,19 +63,29 @@ pub fn Replay.new(arrangement: Arrangement, setup: Setup) -> Replay {
 // How many frames have been drawn.
 pub fn Replay.frames(self) -> Int { @chain.begun }
 
-pub fn Replay.draw(edit self, time: DrawTime) {
+// Draws the next frame, which turns out to take `time`.
+pub fn Replay.draw(edit self, prediction: Prediction?, time: DrawTime) {
   claim if succeeds { @frames() == old @frames() + 1 }
 
   if @now > max_clock { fail TooLong {} }
 
-  // If every buffer is in use then a frame is waiting, so the next refresh frees one.
-  begin = if @chain.free.is_empty() { @next_refresh } else { @now }
+  begin = @begin_time(prediction)
   @refresh_through(begin)
   @chain.begin_frame(begin)
 
   @now = begin + time
   @refresh_through(@now - 1)
   @chain.finish_frame()
+}
+
+// When the next frame will begin. This isn't told how long the frame will really take.
+fn Replay.begin_time(self, prediction: Prediction?) -> Int {
+  // If every buffer is in use then a frame is waiting, so the next refresh frees one.
+  ready = if @chain.free.is_empty() { @next_refresh } else { @now }
+  if not @arrangement.starts_late { return ready }
+
+  open = OpenRefreshes { first: @next_refresh + @chain.waiting.size * @period, period: @period }
+  late_start.begin_time(ready, open, prediction else return ready)
 }
 
 // Runs every refresh up to and including `time`. A long stall takes no longer than a short one.

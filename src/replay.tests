@@ -1,10 +1,14 @@
-import ./model
+import ./forecast { Forecast }
 
 const every_ten = Setup { period: 10, queue_buffers: 3 }
 
 fn play(arrangement: Arrangement, times: [Int], setup: Setup = every_ten) -> Outcome {
-  var replay = Replay(arrangement, setup)
-  for time in times { replay.draw(time) }
+  var replay = Replay(arrangement, setup), forecast = Forecast(history: 3, margin: 1)
+  for time in times {
+    replay.draw(forecast.prediction(), time)
+    forecast.record(time)
+  }
+
   replay.finish() else panic("there are frames")
 }
 
@@ -57,53 +61,30 @@ test "a replay that would overflow the clock is refused" {
   var replay = Replay(:queue, every_ten)
   replay.now = max_clock
   replay.next_refresh = max_clock + 10
-  replay.draw(3600 * second)
-  expect replay.draw(1) fails TooLong {}
+  replay.draw(none, 3600 * second)
+  expect replay.draw(none, 1) fails TooLong {}
 }
 
-// Small numbers make ties common.
-type ShortTime = Int where 0 <= it <= 25
-type ShortPeriod = Int where 1 <= it <= 12
-
-test "every arrangement matches the model" (
-  first: ShortTime,
-  rest: List<ShortTime>,
-  period: ShortPeriod,
-  queue_buffers: BufferCount,
-) {
-  times: List<Int> = [Int(first)] + rest.map(time => Int(time))
-  for arrangement in Arrangement.all {
-    rules = match arrangement {
-      :double => model.Rules { period, buffers: 2 }
-      :queue => model.Rules { period, buffers: queue_buffers }
-      :mailbox => model.Rules { period, buffers: 3, is_mailbox: true }
-    }
-
-    expect play(arrangement, times, Setup { period, queue_buffers })
-      == modeled(arrangement, times, rules)
-  }
+test "a late start cuts the delay to the drawing time and the margin" {
+  // The first frame has no prediction, so it begins at once.
+  seen = play(each(:late_double, :late_queue), List.filled(50, 2)).seen
+  expect seen.mean_delay == 3 and seen.worst_delay == 10 and seen.repeats == 0
 }
 
-fn modeled(arrangement: Arrangement, times: [Int], rules: model.Rules) -> Outcome {
-  run = model.run(times, rules)
-  pictures = run.pictures()
-  delays = run.delays(rules.period)
-  changes = List.filled_by(delays.size - 1, at => (delays[at + 1] - delays[at]).abs())
-  is_repeat = List.filled_by(pictures.size - 1, at => pictures[at + 1] == pictures[at])
-  holds = pictures.map(frame => pictures.count(each => each == frame) * rules.period)
-  Outcome {
-    arrangement,
-    buffers: rules.buffers,
-    shown: delays.size,
-    discarded: run.discarded.size,
-    pending: run.waiting.size,
-    seen: Reading {
-      mean_delay: delays.sum() / delays.size,
-      worst_delay: delays.max() else panic("a frame is shown"),
-      refreshes: pictures.size,
-      repeats: is_repeat.count(repeated => repeated),
-      longest_hold: holds.max() else panic("a frame is shown"),
-      judder: if changes.is_empty() { 0 } else { changes.sum() / changes.size },
-    },
-  }
+test "a late start misses a refresh when a frame is slower than predicted" {
+  expect play(:late_double, [2, 2, 3, 2]).seen.repeats == 0
+  expect play(:late_double, [2, 2, 4, 2]).seen.repeats == 1
+}
+
+test "only a queue can begin early enough for a hitch that it expects" {
+  times = [15, 2, 2, 15, 2, 2, 15, 2]
+  expect play(:late_double, times).seen.repeats == 2
+  expect play(:late_queue, times).seen.repeats == 0
+}
+
+test "steady drawing is never worse for starting late" (time: u8, frames: u8) {
+  times = List.filled(Int(frames) + 1, Int(time))
+  late = play(:late_double, times).seen
+  early = play(:double, times).seen
+  expect late.repeats == early.repeats and late.mean_delay <= early.mean_delay
 }

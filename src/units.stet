@@ -6,6 +6,7 @@ pub const second = 1000 * millisecond
 // No real frame comes near this, and it keeps sums of times far from overflowing.
 pub const max_draw_time = 3600 * second
 
+pub type Milliseconds = Decimal(6)  // Its `units` are nanoseconds.
 pub type DrawTime = Int where 0 <= it <= max_draw_time
 pub type Period = Int where 1 <= it <= second  // The time from one refresh to the next.
 

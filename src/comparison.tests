@@ -1,0 +1,69 @@
+import ./meter { Reading }
+import ./model
+import ./swap_chain { BufferCount }
+
+// Small numbers make ties common.
+type ShortTime = Int where 0 <= it <= 25
+type Short = Int where 1 <= it <= 12
+
+test "every arrangement matches the model" (
+  first: ShortTime,
+  rest: List<ShortTime>,
+  period: Short,
+  queue_buffers: BufferCount,
+  history: Short,
+  margin: ShortTime,
+) {
+  times: List<Int> = [Int(first)] + rest.map(time => Int(time))
+  expect_model(times, Setup { period, queue_buffers }, model.Late { history, margin })
+}
+
+test "every short recording of a few times matches the model" {
+  for recording in 0..5.pow(4) {
+    times = List.filled_by(4, at => [0, 1, 3, 4, 7][recording / 5.pow(at) % 5])
+    expect_model(times, Setup { period: 3, queue_buffers: 3 }, model.Late { history: 2, margin: 0 })
+  }
+}
+
+fn expect_model(times: [Int], setup: Setup, late: model.Late) {
+  var comparison = Comparison(setup, Forecast(late.history, late.margin))
+  for time in times { comparison.add(time) }
+
+  two = model.Rules { period: setup.period, buffers: 2 }
+  queue = model.Rules { ..two, buffers: setup.queue_buffers }
+  expect comparison.finish() == Results {
+    frames: times.size,
+    mean_draw_time: times.sum() / times.size,
+    outcomes: [
+      modeled(:double, times, two),
+      modeled(:queue, times, queue),
+      modeled(:mailbox, times, model.Rules { ..two, buffers: 3, is_mailbox: true }),
+      modeled(:late_double, times, model.Rules { ..two, late }),
+      modeled(:late_queue, times, model.Rules { ..queue, late }),
+    ],
+  }
+}
+
+fn modeled(arrangement: Arrangement, times: [Int], rules: model.Rules) -> Outcome {
+  run = model.run(times, rules)
+  pictures = run.pictures()
+  delays = run.delays(rules.period)
+  changes = List.filled_by(delays.size - 1, at => (delays[at + 1] - delays[at]).abs())
+  is_repeat = List.filled_by(pictures.size - 1, at => pictures[at + 1] == pictures[at])
+  holds = pictures.map(frame => pictures.count(each => each == frame) * rules.period)
+  Outcome {
+    arrangement,
+    buffers: rules.buffers,
+    shown: delays.size,
+    discarded: run.discarded.size,
+    pending: run.waiting.size,
+    seen: Reading {
+      mean_delay: delays.sum() / delays.size,
+      worst_delay: delays.max() else panic("a frame is shown"),
+      refreshes: pictures.size,
+      repeats: is_repeat.count(repeated => repeated),
+      longest_hold: holds.max() else panic("a frame is shown"),
+      judder: if changes.is_empty() { 0 } else { changes.sum() / changes.size },
+    },
+  }
+}
