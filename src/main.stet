@@ -4,6 +4,7 @@ import io
 import ./comparison { Comparison }
 import ./display { Display, Hertz, PixelBytes, Pixels }
 import ./forecast { Forecast, History }
+import ./recommend { Limit }
 import ./recording
 import ./replay { Setup, TooLong }
 import ./report
@@ -13,9 +14,11 @@ import ./units { DrawTime, Milliseconds }
 type QueueBuffers = Int where 3 <= it <= max_buffers
 type Margin = Milliseconds where 0 <= it <= 1000
 
-// Replays a viewport's drawing times through several display buffer arrangements.
+// Replays a viewport's drawing times through several display buffer arrangements, and recommends
+// the one with the least pen lag that's smooth enough. Exits with 1 if none is.
 data Options {
   file: cli.FileOrDash?,        // one drawing time on each line, in ms (default: standard input)
+  limit: Limit = 2,             // the share of refreshes that may repeat a frame
   hz: Hertz = 60,               // the display's refresh rate
   queue: QueueBuffers = 3,      // buffers in the longer queue, counting the one on screen
   history: History = 30,        // how many frames a late start's prediction looks back
@@ -25,7 +28,9 @@ data Options {
   pixel_bytes: PixelBytes = 4,  // bytes in a pixel
 }
 
-Options is cli.Cli { file as "FILE", margin as "--margin MS" }
+Options is cli.Cli {
+  file as "FILE", limit as "--limit PERCENT", margin as "--margin MS"
+}
 
 type Refused { line_number: Int, reason: recording.BadLine }
 
@@ -60,9 +65,10 @@ fn main() -> u8 {
   results =
     comparison.finish() else return io.report(2, "framequeue: the recording has no drawing times")
 
-  io.write_stdout(report.text(results, display)) catch e {
+  best = recommend.best(results.outcomes, options.limit)
+  io.write_stdout(report.text(results, display, options.limit, best)) catch e {
     return io.report(3, "framequeue: the report was lost: {e}")
   }
 
-  0
+  if best is none { 1 } else { 0 }
 }

@@ -24,12 +24,12 @@ test "the whole report" with scenarios {
     Recording: 6 frames, drawn in 4.17 ms on average
     Display: 100 Hz (a refresh every 10.00 ms), 1024x512, 8 bytes a pixel
 
-    arrangement                   delay     worst  repeated    freeze   judder
-    double buffer              11.67 ms  20.00 ms    1 of 7  20.00 ms  4.00 ms
-    queue                      16.60 ms  20.00 ms    0 of 5  10.00 ms  3.75 ms
-    mailbox                     6.50 ms   7.00 ms    1 of 3  20.00 ms  1.00 ms
-    double buffer, late start   9.83 ms  23.00 ms    2 of 8  30.00 ms  8.00 ms
-    queue, late start          11.00 ms  23.00 ms    2 of 7  30.00 ms  8.50 ms
+    arrangement                   delay     worst    freeze   judder    repeated   limit
+    double buffer              11.67 ms  20.00 ms  20.00 ms  4.00 ms  1 (14.29%)     met
+    queue                      16.60 ms  20.00 ms  10.00 ms  3.75 ms   0 (0.00%)     met
+    mailbox                     6.50 ms   7.00 ms  20.00 ms  1.00 ms  1 (33.34%)  missed
+    double buffer, late start   9.83 ms  23.00 ms  30.00 ms  8.00 ms  2 (25.00%)     met
+    queue, late start          11.00 ms  23.00 ms  30.00 ms  8.50 ms  2 (28.58%)  missed
 
     arrangement                shown  discarded  pending  buffers    memory
     double buffer                  6          0        0        2   8.0 MiB
@@ -39,15 +39,34 @@ test "the whole report" with scenarios {
     queue, late start              5          0        1        3  12.0 MiB
 
     delay     from reading the pen to showing the frame: the mean, and then the worst
-    repeated  refreshes that showed no new frame
     freeze    the longest that one frame stayed on screen
     judder    the mean change in delay from one shown frame to the next
+    repeated  refreshes that showed no new frame
+
+    Recommended: double buffer, late start
+    Its delay of 9.83 ms is the lowest with at most 25.00% of refreshes repeated.
     """
 
   with_tool(() => {
-    options = "--hz 100 --width 1024 --height 512 --pixel-bytes 8"
+    options = "--limit 25 --hz 100 --width 1024 --height 512 --pixel-bytes 8"
     expect run_command(options, input: "2\n2\n2\n15\n2\n2\n")
       == CommandResult { stdout: "{expected}\n" }
+  })
+}
+
+test "if nothing is smooth enough, the report gives a limit that would be met" with scenarios {
+  with_tool(() => {
+    // With a spare buffer, these appear at 20, 30, 50 and 60.
+    input = "15\n".repeat(4)
+    missed = run_command("--hz 100", input: input)
+    expect missed.exit_code == 1 and not missed.stdout.contains("Recommended")
+    expect missed.stdout.ends_with(
+      "No arrangement has at most 2.00% of refreshes repeated.\n"
+        + "The smoothest needs --limit 20.00: queue\n"
+    )
+
+    met = run_command("--hz 100 --limit 20.00", input: input)
+    expect met.exit_code == 0 and met.stdout.contains("Recommended: queue\n")
   })
 }
 
@@ -66,6 +85,7 @@ test "the options reach the replay" with scenarios {
 test "an option that's out of range is refused" with scenarios {
   with_tool(() => {
     expect run_command("in --hz 0") == refusal("--hz must be 1 to 10000 (see --help)")
+    expect run_command("in --limit 101") == refusal("--limit must be 0 to 100 (see --help)")
     expect run_command("in --queue 2") == refusal("--queue must be 3 to 16 (see --help)")
     expect run_command("in --width 0") == refusal("--width must be 1 to 1000000 (see --help)")
   })

@@ -8,7 +8,7 @@ pub data Reading {
   repeats: Int,       // The refreshes among those that showed no new frame.
   longest_hold: Int,  // The longest that one frame stayed on screen.
   judder: Int,        // The mean change in delay from one shown frame to the next.
-}
+} where 0 <= repeats < refreshes
 
 pub type Meter {
   frames: Int = 0,

@@ -2,22 +2,28 @@
 import unicode { Align }
 import ./comparison { Results }
 import ./display { Display }
+import ./recommend { Limit, meets, repeated_share }
 import ./replay { Outcome }
 import ./units { ms_text }
 
 const legend = """
   delay     from reading the pen to showing the frame: the mean, and then the worst
-  repeated  refreshes that showed no new frame
   freeze    the longest that one frame stayed on screen
   judder    the mean change in delay from one shown frame to the next
+  repeated  refreshes that showed no new frame
   """
 
-pub fn text(results: Results, display: Display) -> Text {
+pub fn text(results: Results, display: Display, limit: Limit, best: Outcome?) -> Text {
   parts = [
     heading(results, display),
-    smoothness_table(results.outcomes),
+    smoothness_table(results.outcomes, limit),
     frames_table(results.outcomes, display),
     "{legend}\n",
+    if best is some(chosen) {
+      recommendation(chosen, limit)
+    } else {
+      nearest_miss(results.outcomes, limit)
+    },
   ]
 
   parts.join("\n")
@@ -31,15 +37,17 @@ fn heading(results: Results, display: Display) -> Text {
     + "{display.width}x{display.height}, {display.pixel_bytes.with_noun("byte", "bytes")} a pixel\n"
 }
 
-fn smoothness_table(outcomes: [Outcome]) -> Text {
-  format(["arrangement", "delay", "worst", "repeated", "freeze", "judder"], outcomes, outcome => {
+fn smoothness_table(outcomes: [Outcome], limit: Limit) -> Text {
+  header: List<Text> = ["arrangement", "delay", "worst", "freeze", "judder", "repeated", "limit"]
+  format(header, outcomes, outcome => {
     seen = outcome.seen
     [
       ms_text(seen.mean_delay),
       ms_text(seen.worst_delay),
-      "{seen.repeats} of {seen.refreshes}",
       ms_text(seen.longest_hold),
       ms_text(seen.judder),
+      "{seen.repeats} ({repeated_share(seen)}%)",
+      if meets(seen, limit) { "met" } else { "missed" },
     ]
   })
 }
@@ -56,6 +64,17 @@ fn frames_table(outcomes: [Outcome], display: Display) -> Text {
       mebibytes_text(display.memory(outcome.buffers)),
     ],
   )
+}
+
+fn recommendation(chosen: Outcome, limit: Limit) -> Text {
+  "Recommended: {chosen.arrangement.title}\n"
+    + "Its delay of {ms_text(chosen.seen.mean_delay)} is the lowest with at most {limit}% of refreshes repeated.\n"
+}
+
+fn nearest_miss(outcomes: [Outcome], limit: Limit) -> Text {
+  smoothest = recommend.smoothest(outcomes) else panic("every arrangement has an outcome")
+  "No arrangement has at most {limit}% of refreshes repeated.\n"
+    + "The smoothest needs --limit {repeated_share(smoothest.seen)}: {smoothest.arrangement.title}\n"
 }
 
 // Lays out a row for each outcome, which begins with its arrangement's title.
