@@ -3,6 +3,7 @@ import ./forecast { Forecast }
 import ./replay { Arrangement, Outcome, Replay, Setup }
 import ./units { DrawTime }
 
+pub data TooLong {}
 pub data Results { frames: Int, mean_draw_time: Int, outcomes: List<Outcome> }
 
 pub type Comparison {
@@ -11,12 +12,23 @@ pub type Comparison {
   frames: Int = 0,
   total_draw_time: Int = 0,
 }
+  // Every arrangement has drawn every frame.
+  claim every replay in @replays { replay.frames() == @frames }
 
 pub fn Comparison.new(setup: Setup, take forecast: Forecast) -> Comparison {
-  Comparison { replays: Arrangement.all.map(arrangement => Replay(arrangement, setup)), forecast }
+  claim result.frames == 0
+
+  var replays = List<Replay>()
+  for arrangement in Arrangement.all { replays.push(Replay(arrangement, setup)) }
+
+  Comparison { replays, forecast }
 }
 
 pub fn Comparison.add(edit self, time: DrawTime) {
+  claim if succeeds { @frames == old @frames + 1 }
+
+  if @replays.any(replay => replay.is_out_of_time()) { fail TooLong {} }
+
   prediction = @forecast.prediction()
   for edit replay in @replays { replay.draw(prediction, time) }
 
@@ -27,6 +39,15 @@ pub fn Comparison.add(edit self, time: DrawTime) {
 
 // Returns none if the recording was empty.
 pub fn Comparison.finish(take self) -> Results? {
+  claim (result is none) == (old @frames == 0)
+
+  // Every frame is counted as shown, discarded or pending.
+  claim if result is some(results) {
+    results.frames == old @frames and every outcome in results.outcomes {
+      outcome.shown + outcome.discarded + outcome.pending == results.frames
+    }
+  }
+
   if @frames == 0 { return none }
 
   var outcomes = List<Outcome>()

@@ -1,12 +1,12 @@
 // The command. This is the only module that reads or prints anything.
 import cli
 import io
-import ./comparison { Comparison }
+import ./comparison { Comparison, TooLong }
 import ./display { Display, Hertz, PixelBytes, Pixels }
 import ./forecast { Forecast, History }
 import ./recommend { Limit }
 import ./recording
-import ./replay { Setup, TooLong }
+import ./replay { Setup }
 import ./report
 import ./swap_chain { max_buffers }
 import ./units { DrawTime, Milliseconds }

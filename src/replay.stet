@@ -12,8 +12,6 @@ import ./units { DrawTime, Period, second }
 // A 64-bit count of nanoseconds ends at 292 years.
 const max_clock = 100 * 365 * 24 * 3600 * second
 
-pub data TooLong {}
-
 pub table Arrangement | title: Str                  | keeps: Keeps | starts_late: Bool {
   double              | "double buffer"             | :every_frame | false
   queue               | "queue"                     | :every_frame | false
@@ -63,11 +61,12 @@ pub fn Replay.new(arrangement: Arrangement, setup: Setup) -> Replay {
 // How many frames have been drawn.
 pub fn Replay.frames(self) -> Int { @chain.begun }
 
+// Whether the replay should stop, well before its clock could overflow.
+pub fn Replay.is_out_of_time(self) -> Bool { @now > max_clock }
+
 // Draws the next frame, which turns out to take `time`.
 pub fn Replay.draw(edit self, prediction: Prediction?, time: DrawTime) {
-  claim if succeeds { @frames() == old @frames() + 1 }
-
-  if @now > max_clock { fail TooLong {} }
+  claim @frames() == old @frames() + 1
 
   begin = @begin_time(prediction)
   @refresh_through(begin)

@@ -57,14 +57,6 @@ test "a long stall is counted exactly" {
   expect seen.repeats == 3600 * second - 1
 }
 
-test "a replay that would overflow the clock is refused" {
-  var replay = Replay(:queue, every_ten)
-  replay.now = max_clock
-  replay.next_refresh = max_clock + 10
-  replay.draw(none, 3600 * second)
-  expect replay.draw(none, 1) fails TooLong {}
-}
-
 test "a late start cuts the delay to the drawing time and the margin" {
   // The first frame has no prediction, so it begins at once.
   seen = play(each(:late_double, :late_queue), List.filled(50, 2)).seen
