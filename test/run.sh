@@ -1,7 +1,30 @@
 #!/bin/sh
-# Runs the built program, $PROGRAM, in an empty folder.
+# Runs the built program, $PROGRAM, on inputs that are too large for the other tests.
 set -eu
 
-printf '4\n12.5\n3\n' > times
-"$PROGRAM" times > out
-grep -q '^Recording: 3 frames' out
+expect_line() {
+  tr -s ' ' < out | grep -qxF -- "$1" || { echo "expected '$1' in:"; cat out; exit 1; }
+}
+
+# Ten million frames, through a pipe. Each thousandth one takes one and a half refreshes.
+awk 'BEGIN { for (i = 0; i < 10000000; i++) print (i % 1000 == 500 ? 15 : 2) }' |
+  "$PROGRAM" --hz 100 --limit 0 > out
+expect_line 'Recording: 10,000,000 frames, drawn in 2.01 ms on average'
+expect_line 'double buffer 10.01 ms 20.00 ms 20.00 ms 0.02 ms 10000 (0.10%) missed'
+expect_line 'queue 9999999 0 1 3 23.7 MiB'
+expect_line 'Recommended: queue'
+
+# The longest replay that's allowed, with every option at its largest.
+largest='--hz 10000 --queue 16 --history 1000000 --margin 1000 --limit 100
+  --width 1000000 --height 1000000 --pixel-bytes 1024'
+awk 'BEGIN { for (i = 0; i < 876001; i++) print 3600000 }' > hours
+"$PROGRAM" $largest hours > out
+expect_line 'queue 876001 0 0 16 15625000000.0 MiB'
+expect_line 'Recommended: double buffer'
+
+# One more frame is refused.
+echo 1 >> hours
+code=0
+"$PROGRAM" $largest hours > out 2>&1 || code=$?
+test "$code" = 2
+expect_line 'framequeue: the replay would last over 100 years'
