@@ -68,13 +68,15 @@ fn frames_table(outcomes: [Outcome], display: Display) -> Text {
 
 fn recommendation(chosen: Outcome, limit: Limit) -> Text {
   "Recommended: {chosen.arrangement.title}\n"
-    + "Its delay of {ms_text(chosen.seen.mean_delay)} is the lowest with at most {limit}% of refreshes repeated.\n"
+    + "Its delay of {ms_text(chosen.seen.mean_delay)} is the lowest "
+    + "with at most {limit}% of refreshes repeated.\n"
 }
 
 fn nearest_miss(outcomes: [Outcome], limit: Limit) -> Text {
   smoothest = recommend.smoothest(outcomes) else panic("every arrangement has an outcome")
   "No arrangement has at most {limit}% of refreshes repeated.\n"
-    + "The smoothest needs --limit {repeated_share(smoothest.seen)}: {smoothest.arrangement.title}\n"
+    + "The smoothest needs --limit {repeated_share(smoothest.seen)}: "
+    + "{smoothest.arrangement.title}\n"
 }
 
 // Lays out a row for each outcome, which begins with its arrangement's title.
