@@ -24,3 +24,19 @@ SPEC.md is silent on these. Each has the answer that the program takes for now.
 5. A late start is planned only from frames that were already drawn, and it doesn't cost a frame its
    refresh unless that frame's time was outside the prediction.
 6. A recording that can't be understood is refused. I never get a report on a part of it.
+
+## Other rules
+- Events at one instant happen in this order: a frame finishes, the display refreshes, a frame
+  begins. So a frame that finishes exactly at a refresh makes it.
+- A replay starts just after a refresh, with a blank screen. Refreshes are counted from the one that
+  shows the first frame, so the blank ones aren't repeats.
+- A replay ends at the first refresh that could show the last frame. Frames that are still queued
+  then are pending, and have no delay measured.
+- The first frame has no prediction, so it begins at once.
+- Times are kept in whole nanoseconds. Mean delays are compared to the nanosecond, though they're
+  printed to 0.01 ms. A tie goes to the fewest buffers, and then to the first in the report.
+- A share that's exactly at the limit meets it. Shares are printed rounded up, so that one which
+  misses never looks as if it met it.
+- Memory is the color buffers alone: buffers x width x height x bytes in a pixel.
+- A drawing time is from 0 to an hour, and a replay can last 100 years of simulated time, so that
+  the clock can't overflow. Anything beyond those is refused, and so is a recording with no frames.

@@ -1,4 +1,71 @@
 # framequeue
 
-Replays a 3D viewport's drawing times through different display buffer arrangements. SPEC.md says
-what it's for, and NOTES.md has the rules that it keeps.
+A modeling program can report a high frame rate and still feel sluggish, because its frames wait in
+buffers before they're shown. framequeue replays recorded drawing times through five arrangements of
+display buffers, and recommends the one with the least pen lag that's smooth enough.
+
+    stet build -o tmp/framequeue
+    tmp/framequeue examples/sculpt.txt --limit 1
+
+That prints:
+
+    Recording: 400 frames, drawn in 5.32 ms on average
+    Display: 60 Hz (a refresh every 16.67 ms), 1920x1080, 4 bytes a pixel
+
+    arrangement                   delay     worst    freeze   judder   repeated   limit
+    double buffer              16.88 ms  33.33 ms  33.33 ms  0.42 ms  5 (1.24%)  missed
+    queue                      33.20 ms  33.33 ms  16.67 ms  0.20 ms  0 (0.00%)     met
+    mailbox                     8.23 ms  27.82 ms  33.33 ms  2.79 ms  1 (0.79%)     met
+    double buffer, late start  10.59 ms  41.06 ms  50.00 ms  0.55 ms  6 (1.48%)  missed
+    queue, late start          13.01 ms  41.06 ms  50.00 ms  0.59 ms  5 (1.24%)  missed
+
+    arrangement                shown  discarded  pending  buffers    memory
+    double buffer                400          0        0        2  15.8 MiB
+    queue                        399          0        1        3  23.7 MiB
+    mailbox                      127        273        0        3  23.7 MiB
+    double buffer, late start    400          0        0        2  15.8 MiB
+    queue, late start            400          0        0        3  23.7 MiB
+
+    delay     from reading the pen to showing the frame: the mean, and then the worst
+    freeze    the longest that one frame stayed on screen
+    judder    the mean change in delay from one shown frame to the next
+    repeated  refreshes that showed no new frame
+
+    Recommended: mailbox
+    Its delay of 8.23 ms is the lowest with at most 1.00% of refreshes repeated.
+
+A recording has one drawing time on each line, in milliseconds, and `#` begins a comment. Record how
+long each frame took to draw, without any wait for the display. With no file, it reads standard
+input. Ten million frames take about two seconds, and aren't kept in memory.
+
+`--limit` is the percentage of refreshes that may repeat a frame, 2 by default. `--help` lists the
+other options, for the refresh rate, the viewport's size, the queue's length and the prediction.
+
+It exits with 0 if it recommends an arrangement, 1 if none meets the limit, 2 for a bad option or
+recording, and 3 if the report couldn't be written.
+
+## The arrangements
+- **Double buffer:** one buffer is on screen, and the next frame begins when the other is free.
+- **Queue:** the same with `--queue` buffers. Finished frames wait their turn.
+- **Mailbox:** three buffers. Drawing never waits, and a finished frame replaces one that's waiting.
+- **Late start,** with two buffers or the queue: a frame aims for the first refresh that it could
+  make if it were as fast as the fastest of the last `--history` frames. It begins just early enough
+  for the slowest of them plus `--margin`, or at once if that's already past.
+
+The pen is read as a frame begins. The delay leaves out the tablet's and the panel's own lag.
+
+## How it's checked
+**Proved:**
+- A buffer is never drawn into while it's on screen or holds a waiting frame.
+- Each frame that appears is a finished one, and is later than the frame before it.
+- Each arrangement's shown, discarded and pending frames add up to the frames that it was given.
+- Given the measurements, the recommendation meets the limit, and nothing else that meets it has a
+  lower mean delay. There's a recommendation whenever any arrangement meets the limit.
+- Given a prediction and the refreshes that are open, the time chosen for a late start doesn't cost
+  the frame a refresh if its drawing time is within the prediction.
+
+**Only tested:** when frames begin, finish and appear, the predictions, and the measurements. They're
+compared with a separate model that steps through every tick of a clock. Reading the recording, the
+memory figures and the report's text are tested on examples.
+
+**Checked as it runs:** that a buffer is free when a frame begins, and that no arithmetic overflows.
