@@ -40,3 +40,5 @@ SPEC.md is silent on these. Each has the answer that the program takes for now.
 - Memory is the color buffers alone: buffers x width x height x bytes in a pixel.
 - A drawing time is from 0 to an hour, and a replay can last 100 years of simulated time, so that
   the clock can't overflow. Anything beyond those is refused, and so is a recording with no frames.
+- Lines end with LF or CR LF. A comment that goes on after a lone CR is refused, since it could be
+  hiding frames.

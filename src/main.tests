@@ -99,6 +99,8 @@ test "a bad recording gets no report" with scenarios {
       == refusal("line 3: expected one drawing time in milliseconds, such as 4.25")
     expect run_command("", input: "4\n-4\n")
       == refusal("line 2: a drawing time has to be from 0 to 3600000 ms")
+    expect run_command("", input: "4 # a stroke\r50\r60\r")
+      == refusal("line 1: lines have to end with LF or CR LF, and not with CR alone")
   })
 }
 

@@ -5,11 +5,17 @@ import ./units { DrawTime, max_draw_time, millisecond }
 pub table BadLine | message: LogLine {
   not_a_number    | "expected one drawing time in milliseconds, such as 4.25"
   out_of_range    | "a drawing time has to be from 0 to 3600000 ms"
+  lone_return     | "lines have to end with LF or CR LF, and not with CR alone"
 }
 
 // Returns the line's time to the nearest nanosecond, or none if it's blank or only a comment.
 pub fn parse_line(line: [u8]) -> DrawTime? {
-  number = line[..line.find_or_end('#')].trim()
+  (before, comment) = line.cut('#')
+
+  // If lines end with CR alone, a comment would hide all the frames after it.
+  if comment is some(text) and text.trim_end().has('\r') { fail BadLine.lone_return }
+
+  number = before.trim()
   if number.is_empty() { return none }
 
   ms = number.to_float() else fail BadLine.not_a_number

@@ -18,6 +18,11 @@ test "anything else is refused" {
   expect parse_line(each("nan", "inf", "1e999")) fails _
 }
 
+test "a comment can't hide the lines after it" {
+  expect parse_line(each("4 # a\r5\r6", "# a\r4", "#\r4")) fails BadLine.lone_return
+  expect parse_line("4 # nothing follows\r") == 4_000_000
+}
+
 test "every time reads back exactly" (time: DrawTime) {
   expect parse_line("{time / 1_000_000}.{(time % 1_000_000).zero_pad(6)}") == time
 }
