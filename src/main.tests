@@ -70,6 +70,22 @@ test "if nothing is smooth enough, the report gives a limit that would be met" w
   })
 }
 
+type ShortMs = Int where 0 <= it <= 40
+
+test "the printed limit is met, and one just below it isn't" (times: List<ShortMs>) with scenarios {
+  with_tool(() => {
+    // No arrangement can hide the second frame's hitch.
+    input = "10\n100\n" + times.map(time => "{time}\n").join("")
+    (_, offer) = run_command("--hz 100 --limit 0", input: input).stdout.cut_text("needs --limit ")
+    (limit, _) = (offer else panic("a limit is offered")).cut(':')
+    expect run_command("--hz 100 --limit {limit}", input: input).exit_code == 0
+
+    below = (limit.replace(".", "").to_int() else panic("it has two places")) - 1
+    lower = "{below / 100}.{(below % 100).zero_pad(2)}"
+    expect run_command("--hz 100 --limit {lower}", input: input).exit_code == 1
+  })
+}
+
 test "the options reach the replay" with scenarios {
   with_tool(() => {
     // Without --history, the first frame would keep all ten from starting late.

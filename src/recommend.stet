@@ -12,6 +12,9 @@ spec fn is_within(seen: Reading, limit: Limit) -> Bool {
 
 // This rounds up, so it's also the lowest limit that would be met.
 pub fn repeated_share(seen: Reading) -> Percent {
+  claim 0 <= result <= 100
+  claim every limit: Limit { is_within(seen, limit) == (result <= limit) }
+
   Percent.units((seen.repeats * 10_000).ceil_div(seen.refreshes))
 }
 
@@ -41,6 +44,16 @@ pub fn best(outcomes: [Outcome], limit: Limit) -> Outcome? {
 
 // The nearest miss, for when nothing meets the limit.
 pub fn smoothest(outcomes: [Outcome]) -> Outcome? {
+  claim (result is none) == outcomes.is_empty()
+  claim if result is some(nearest) { outcomes.has(nearest) }
+
+  // Its share is the limit to offer: that gets a recommendation, and no lower limit does.
+  claim if result is some(nearest) {
+    every limit: Limit {
+      (best(outcomes, limit) is not none) == (limit >= repeated_share(nearest.seen))
+    }
+  }
+
   outcomes.min_by(
     outcome => (repeated_share(outcome.seen), outcome.seen.mean_delay, outcome.buffers)
   )

@@ -38,3 +38,9 @@ test "one repeat in a long recording isn't rounded away" {
   seen = outcome(:double, 2, 17, 1, refreshes: 1_000_000).seen
   expect repeated_share(seen) == 0.01 and not meets(seen, 0)
 }
+
+test "of the equally smooth, the nearest miss is the one that its limit would recommend" {
+  outcomes = [outcome(:double, 2, 9, 3), outcome(:queue, 3, 6, 3), outcome(:late_double, 2, 6, 3)]
+  expect smoothest(outcomes)?.arrangement == :late_double
+  expect best(outcomes, 3) == smoothest(outcomes)
+}
