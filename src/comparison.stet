@@ -12,6 +12,10 @@ pub type Comparison {
   frames: Int = 0,
   total_draw_time: Int = 0,
 }
+  // There's one replay for each arrangement.
+  claim @replays.size == Arrangement.all.size
+  claim every at, replay in @replays { Int(replay.arrangement) == at }
+
   // Every arrangement has drawn every frame.
   claim every replay in @replays { replay.frames() == @frames }
 
@@ -40,6 +44,11 @@ pub fn Comparison.add(edit self, time: DrawTime) {
 // Returns none if the recording was empty.
 pub fn Comparison.finish(take self) -> Results? {
   claim (result is none) == (old @frames == 0)
+
+  // There's one outcome for each arrangement, in the table's order.
+  claim if result is some(results) {
+    results.outcomes.map(outcome => outcome.arrangement) == Arrangement.all
+  }
 
   // Every frame is counted as shown, discarded or pending.
   claim if result is some(results) {

@@ -38,7 +38,7 @@ pub data Outcome {
 }
 
 pub type Replay {
-  arrangement: Arrangement,
+  pub readonly arrangement: Arrangement,
   period: Period,
   chain: SwapChain,
   meter: Meter,
@@ -47,7 +47,7 @@ pub type Replay {
 }
 
 pub fn Replay.new(arrangement: Arrangement, setup: Setup) -> Replay {
-  claim result.frames() == 0
+  claim result.arrangement == arrangement and result.frames() == 0
 
   Replay {
     arrangement,
@@ -106,6 +106,7 @@ fn Replay.refresh_through(edit self, time: Int) {
 // Ends the replay at the first refresh that could show the last frame. Returns none if no frame was
 // drawn.
 pub fn Replay.finish(take self) -> Outcome? {
+  claim if result is some(outcome) { outcome.arrangement == old @arrangement }
   claim if result is some(outcome) {
     outcome.shown + outcome.discarded + outcome.pending == old @frames()
   }
