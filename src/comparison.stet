@@ -17,7 +17,7 @@ pub type Comparison {
   claim every at, replay in @replays { Int(replay.arrangement) == at }
 
   // Every arrangement has drawn every frame.
-  claim every replay in @replays { replay.frames() == @frames }
+  claim every replay in @replays { replay.frames() == @frames and replay.is_between_frames() }
 
 pub fn Comparison.new(setup: Setup, take forecast: Forecast) -> Comparison {
   claim result.frames == 0

@@ -48,6 +48,7 @@ pub type Replay {
 
 pub fn Replay.new(arrangement: Arrangement, setup: Setup) -> Replay {
   claim result.arrangement == arrangement and result.frames() == 0
+  claim result.is_between_frames()
 
   Replay {
     arrangement,
@@ -61,12 +62,17 @@ pub fn Replay.new(arrangement: Arrangement, setup: Setup) -> Replay {
 // How many frames have been drawn.
 pub fn Replay.frames(self) -> Int { @chain.begun }
 
+// How `draw` finds and leaves a replay.
+pub spec fn Replay.is_between_frames(self) -> Bool { @chain.drawing is none }
+
 // Whether the replay should stop, well before its clock could overflow.
 pub fn Replay.is_out_of_time(self) -> Bool { @now > max_clock }
 
 // Draws the next frame, which turns out to take `time`.
 pub fn Replay.draw(edit self, prediction: Prediction?, time: DrawTime) {
-  claim @frames() == old @frames() + 1
+  proved require @is_between_frames()
+
+  claim @frames() == old @frames() + 1 and @is_between_frames()
 
   begin = @begin_time(prediction)
   @refresh_through(begin)
@@ -89,7 +95,11 @@ fn Replay.begin_time(self, prediction: Prediction?) -> Int {
 
 // Runs every refresh up to and including `time`. A long stall takes no longer than a short one.
 fn Replay.refresh_through(edit self, time: Int) {
-  claim @frames() == old @frames()
+  claim @frames() == old @frames() and @chain.drawing == old @chain.drawing
+
+  // A refresh frees a buffer if a frame is waiting, and never takes one.
+  claim @chain.free.size >= old @chain.free.size
+  claim if old @next_refresh <= time and old @chain.waiting.size > 0 { @chain.free.size > 0 }
 
   while @next_refresh <= time {
     if @chain.waiting.is_empty() {

@@ -66,7 +66,7 @@ pub fn SwapChain.new(buffer_count: BufferCount, keeps: Keeps) -> SwapChain {
 pub fn SwapChain.pending(self) -> Int { @waiting.size + Int(@drawing is not none) }
 
 pub fn SwapChain.begin_frame(edit self, now: Int) {
-  require @drawing is none, not @free.is_empty()
+  proved require @drawing is none, not @free.is_empty()
 
   claim @begun == old @begun + 1
   claim @on_screen == old @on_screen and @waiting == old @waiting
@@ -81,7 +81,7 @@ pub fn SwapChain.begin_frame(edit self, now: Int) {
 }
 
 pub fn SwapChain.finish_frame(edit self) {
-  require @drawing is not none
+  proved require @drawing is not none
 
   claim @on_screen == old @on_screen and @waiting.last() == old @drawing
 
@@ -96,7 +96,7 @@ pub fn SwapChain.finish_frame(edit self) {
 
 // Puts the oldest waiting frame on screen.
 pub fn SwapChain.flip(edit self) {
-  require not @waiting.is_empty()
+  proved require not @waiting.is_empty()
 
   // Frames never appear out of order, or unfinished.
   claim @on_screen.number > old @on_screen.number
