@@ -1,6 +1,6 @@
 // Feeds one recording to every arrangement as it's read, so no frame has to be kept in memory.
 import ./forecast { Forecast }
-import ./replay { Arrangement, Outcome, Replay, Setup }
+import ./replay { Arrangement, Outcome, Replay, Setup, describes }
 import ./units { DrawTime }
 
 pub data TooLong {}
@@ -48,6 +48,11 @@ pub fn Comparison.finish(take self) -> Results? {
   // There's one outcome for each arrangement, in the table's order.
   claim if result is some(results) {
     results.outcomes.map(outcome => outcome.arrangement) == Arrangement.all
+  }
+
+  // Each has the measurements of the frames that appeared in its own replay.
+  claim if result is some(results) {
+    every at, outcome in results.outcomes { describes(outcome, (old @replays)[at]) }
   }
 
   // Every frame is counted as shown, discarded or pending.

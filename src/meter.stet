@@ -1,5 +1,11 @@
 // Measures what the viewer sees, from the frames as they appear. Times are in nanoseconds.
-import ./units { Period }
+import ./swap_chain { Frame }
+import ./units { Period, periods_between }
+
+// A frame, and the time of the refresh that first showed it.
+pub data Showing { frame: Frame, at: Int }
+
+pub spec fn delay_of(showing: Showing) -> Int { showing.at - showing.frame.began_at }
 
 pub data Reading {
   mean_delay: Int,  // From the start of a frame's drawing to the refresh that first shows it.
@@ -10,7 +16,21 @@ pub data Reading {
   judder: Int,        // The mean change in delay from one shown frame to the next.
 } where 0 <= repeats < refreshes
 
+// The two measurements that decide the recommendation, as NOTES.md defines them.
+pub spec fn measures(reading: Reading, showings: [Showing], period: Period) -> Bool {
+  if showings.size == 0 { return false }
+
+  // Refresh n comes at n periods.
+  with_new_frame = showings.map(showing => showing.at / period)
+  refreshes = range_list(with_new_frame[0], with_new_frame[showings.size - 1] + 1)
+  reading.mean_delay == showings.sum(showing => delay_of(showing)) / showings.size
+    and reading.refreshes == refreshes.size
+    and reading.repeats == refreshes.count(refresh => not with_new_frame.has(refresh))
+}
+
 pub type Meter {
+  pub readonly period: Period,
+  pub readonly showings: ProofOnly<List<Showing>> = proof_only([]),
   frames: Int = 0,
   first_shown_at: Int = 0,
   last_shown_at: Int = 0,
@@ -22,13 +42,27 @@ pub type Meter {
   total_delay: i128 = 0,
   total_change: i128 = 0,
 }
+  // Frames appear only at refreshes, and a refresh shows one new frame at most.
+  claim every showing in @showings { showing.at % @period == 0 }
+  claim every showing in @showings { 0 <= showing.frame.began_at < showing.at }
+  claim every later in 1..@showings.size { @showings[later - 1].at < @showings[later].at }
 
-pub fn Meter.new() -> Meter { Meter {} }
+  // The running figures are those of the frames that appeared.
+  claim @frames == @showings.size
+  claim @total_delay == @showings.sum(showing => delay_of(showing))
+  claim if @showings.size > 0 {
+    @first_shown_at == @showings[0].at and @last_shown_at == @showings[@showings.size - 1].at
+  }
 
-pub fn Meter.record(edit self, began_at: Int, shown_at: Int) {
-  require began_at < shown_at
+pub fn Meter.new(period: Period) -> Meter { Meter { period } }
 
-  delay = shown_at - began_at
+pub fn Meter.record(edit self, frame: Frame, shown_at: Int) {
+  proved require 0 <= frame.began_at < shown_at and shown_at % @period == 0
+  proved require every earlier in @showings { earlier.at < shown_at }
+
+  claim @showings == old @showings + [Showing { frame, at: shown_at }]
+
+  delay = shown_at - frame.began_at
   if @frames == 0 {
     @first_shown_at = shown_at
   } else {
@@ -41,19 +75,61 @@ pub fn Meter.record(edit self, began_at: Int, shown_at: Int) {
   @last_delay = delay
   @worst_delay = max(@worst_delay, delay)
   @total_delay += delay
+  @showings = proof_only(@showings + [Showing { frame, at: shown_at }])
 }
 
 // Returns none if no frame was shown.
-pub fn Meter.reading(self, period: Period) -> Reading? {
+pub fn Meter.reading(self) -> Reading? {
+  claim (result is none) == (@showings.size == 0)
+  claim if result is some(reading) { measures(reading, @showings, @period) }
+
+  // If no repeat is reported, then no frame stayed on screen for longer than one refresh.
+  claim if result is some(reading) and reading.repeats == 0 {
+    every later in 1..@showings.size { @showings[later].at == @showings[later - 1].at + @period }
+  }
+
   if @frames == 0 { return none }
 
-  refreshes = (@last_shown_at - @first_shown_at) / period + 1
+  prove every later in 1..@showings.size {
+    @showings[later - 1].at / @period < @showings[later].at / @period
+  } by {
+    periods_between(@showings[later - 1].at, @showings[later].at, @period)
+  }
+
+  proof count_skipped(@showings.map(showing => showing.at / @period))
+  proof periods_between(@first_shown_at, @last_shown_at, @period)
+
+  refreshes = (@last_shown_at - @first_shown_at) / @period + 1
   Reading {
     mean_delay: Int(@total_delay / @frames),
     worst_delay: @worst_delay,
     refreshes,
     repeats: refreshes - @frames,
-    longest_hold: max(@longest_gap, period),  // The last frame is held for one refresh.
+    longest_hold: max(@longest_gap, @period),  // The last frame is held for one refresh.
     judder: if @frames == 1 { 0 } else { Int(@total_change / (@frames - 1)) },
+  }
+}
+
+// How many numbers a rising list skips between its first and its last.
+proof fn count_skipped(rising: [Int]) {
+  require rising.size > 0, every at in 1..rising.size { rising[at - 1] < rising[at] }
+
+  spec first = rising[0]
+  spec end = rising[rising.size - 1] + 1
+  claim every number in rising { first <= number < end }
+  claim range_list(first, end).count(number => not rising.has(number)) == end - first - rising.size
+  claim if end - first == rising.size {
+    every at in 1..rising.size { rising[at] == rising[at - 1] + 1 }
+  }
+
+  if rising.size > 1 {
+    spec earlier = rising[..rising.size - 1]
+    spec middle = earlier[earlier.size - 1] + 1
+    count_skipped(earlier)
+    prove range_list(first, middle).count(number => not rising.has(number))
+      == range_list(first, middle).count(number => not earlier.has(number))
+    prove every number in middle..end - 1 { not rising.has(number) }
+    prove range_list(middle, end - 1).count(number => not rising.has(number)) == end - 1 - middle
+    prove range_list(middle, end).count(number => not rising.has(number)) == end - 1 - middle
   }
 }

@@ -5,7 +5,7 @@
 // happen in this order: a frame finishes, the display refreshes, and the next frame begins.
 import ./forecast { Prediction }
 import ./late_start { OpenRefreshes }
-import ./meter { Meter, Reading }
+import ./meter { Meter, Reading, Showing, measures }
 import ./swap_chain { BufferCount, Keeps, SwapChain }
 import ./units { DrawTime, Period, second }
 
@@ -45,6 +45,14 @@ pub type Replay {
   now: Int = 0,  // When the last frame was finished.
   next_refresh: Int,
 }
+  claim @meter.period == @period and @now >= 0
+  claim @next_refresh > 0 and @next_refresh % @period == 0
+  claim every showing in @meter.showings { showing.at < @next_refresh }
+  claim every frame in @chain.waiting { 0 <= frame.began_at < @next_refresh }
+  claim if @chain.drawing is some(frame) { 0 <= frame.began_at < @next_refresh }
+
+  // The frames that are measured are the ones that the chain put on screen and counted as shown.
+  claim @meter.showings.map(showing => showing.frame) == @chain.appeared
 
 pub fn Replay.new(arrangement: Arrangement, setup: Setup) -> Replay {
   claim result.arrangement == arrangement and result.frames() == 0
@@ -54,7 +62,7 @@ pub fn Replay.new(arrangement: Arrangement, setup: Setup) -> Replay {
     arrangement,
     period: setup.period,
     chain: SwapChain(buffer_count(arrangement, setup), arrangement.keeps),
-    meter: Meter(),
+    meter: Meter(setup.period),
     next_refresh: setup.period,
   }
 }
@@ -97,26 +105,50 @@ fn Replay.begin_time(self, prediction: Prediction?) -> Int {
 fn Replay.refresh_through(edit self, time: Int) {
   claim @frames() == old @frames() and @chain.drawing == old @chain.drawing
 
+  claim @next_refresh > time and @next_refresh >= old @next_refresh
+
   // A refresh frees a buffer if a frame is waiting, and never takes one.
   claim @chain.free.size >= old @chain.free.size
   claim if old @next_refresh <= time and old @chain.waiting.size > 0 { @chain.free.size > 0 }
 
+  claim if time == old @next_refresh { @meter.showings == old @final_showings() }
+
   while @next_refresh <= time {
+    invariant if time == old @next_refresh {
+      @next_refresh >= time
+        and old @final_showings()
+          == if @next_refresh == time { @final_showings() } else { @meter.showings }
+    }
+
     if @chain.waiting.is_empty() {
       @next_refresh = (time + 1).round_up(@period)
       return
     }
 
     @chain.flip()
-    @meter.record(@chain.on_screen.began_at, @next_refresh)
+    @meter.record(@chain.on_screen, @next_refresh)
     @next_refresh += @period
   }
+}
+
+// All that will have appeared if the replay ends now, which takes one more refresh.
+spec fn Replay.final_showings(self) -> [Showing] {
+  if @chain.waiting.size == 0 { return @meter.showings }
+  @meter.showings + [Showing { frame: @chain.waiting[0], at: @next_refresh }]
+}
+
+// The frames that an outcome counts as shown, and those that it measures, are the ones that appear.
+pub spec fn describes(outcome: Outcome, replay: Replay) -> Bool {
+  showings = replay.final_showings()
+  outcome.arrangement == replay.arrangement
+    and outcome.shown == showings.size
+    and measures(outcome.seen, showings, replay.period)
 }
 
 // Ends the replay at the first refresh that could show the last frame. Returns none if no frame was
 // drawn.
 pub fn Replay.finish(take self) -> Outcome? {
-  claim if result is some(outcome) { outcome.arrangement == old @arrangement }
+  claim if result is some(outcome) { describes(outcome, old self) }
   claim if result is some(outcome) {
     outcome.shown + outcome.discarded + outcome.pending == old @frames()
   }
@@ -128,6 +160,6 @@ pub fn Replay.finish(take self) -> Outcome? {
     shown: @chain.shown,
     discarded: @chain.discarded,
     pending: @chain.pending(),
-    seen: try @meter.reading(@period),
+    seen: try @meter.reading(),
   }
 }

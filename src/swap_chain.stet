@@ -26,6 +26,7 @@ pub type SwapChain {
   pub readonly begun: Int = 0,
   pub readonly shown: Int = 0,
   pub readonly discarded: Int = 0,
+  pub readonly appeared: ProofOnly<List<Frame>> = proof_only([]),  // Each frame put on screen.
 }
   // A buffer is never drawn into while it's on screen, or while it holds a waiting frame.
   claim if @drawing is some(frame) {
@@ -44,6 +45,11 @@ pub type SwapChain {
 
   // Every frame is counted.
   claim @begun == @shown + @discarded + @pending()
+
+  // Those that count as shown are the ones that appeared, and they did so in order.
+  claim @shown == @appeared.size
+  claim if @appeared.last() is some(frame) { frame == @on_screen }
+  claim every later in 1..@appeared.size { @appeared[later - 1].number < @appeared[later].number }
 
   // A queue discards nothing, and a mailbox holds one finished frame at most.
   claim if @keeps is :newest { @waiting.size <= 1 } else { @discarded == 0 }
@@ -101,9 +107,10 @@ pub fn SwapChain.flip(edit self) {
   // Frames never appear out of order, or unfinished.
   claim @on_screen.number > old @on_screen.number
   claim @on_screen == (old @waiting)[0]
-  claim @shown == old @shown + 1
+  claim @shown == old @shown + 1 and @appeared == old @appeared + [@on_screen]
 
   @free.push(@on_screen.buffer)
   @on_screen = @waiting.remove(0)
   @shown += 1
+  @appeared = proof_only(@appeared + [@on_screen])
 }

@@ -10,6 +10,15 @@ pub type Milliseconds = Decimal(6)  // Its `units` are nanoseconds.
 pub type DrawTime = Int where 0 <= it <= max_draw_time
 pub type Period = Int where 1 <= it <= second  // The time from one refresh to the next.
 
+// Two refreshes are a whole number of periods apart.
+pub proof fn periods_between(from: Int, to: Int, period: Period) {
+  require from >= 0, to >= 0, from % period == 0, to % period == 0
+
+  claim to - from == (to / period - from / period) * period
+  claim (to - from) / period == to / period - from / period
+  claim if from < to { from / period < to / period and from + period <= to }
+}
+
 // Writes nanoseconds as milliseconds, to the nearest hundredth.
 pub fn ms_text(nanoseconds: Int) -> Text {
   require nanoseconds >= 0
