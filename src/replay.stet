@@ -6,8 +6,9 @@
 import ./forecast { Prediction }
 import ./late_start { OpenRefreshes }
 import ./meter { Meter, Reading, Showing, measures }
-import ./swap_chain { BufferCount, Keeps, SwapChain }
-import ./units { DrawTime, Period, second }
+import ./swap_chain { BufferCount, Keeps, SwapChain, blank }
+import ./timeline { Drawing, finish_of, was_drawn }
+import ./units { DrawTime, Period, periods_between, second }
 
 // A 64-bit count of nanoseconds ends at 292 years.
 const max_clock = 100 * 365 * 24 * 3600 * second
@@ -44,15 +45,30 @@ pub type Replay {
   meter: Meter,
   now: Int = 0,  // When the last frame was finished.
   next_refresh: Int,
+  pub readonly drawings: ProofOnly<List<Drawing>> = proof_only([]),
 }
+  // The rules about time.
+  claim timeline.only_finished_frames_appear(@drawings, @meter.showings)
+  claim timeline.screen_is_never_drawn_into(@drawings, @meter.showings)
+
+  // The frames that are measured are the ones that the chain put on screen and counted as shown.
+  claim @meter.showings.map(showing => showing.frame) == @chain.appeared
+
+  // The next refresh is later than all that has happened.
   claim @meter.period == @period and @now >= 0
   claim @next_refresh > 0 and @next_refresh % @period == 0
   claim every showing in @meter.showings { showing.at < @next_refresh }
   claim every frame in @chain.waiting { 0 <= frame.began_at < @next_refresh }
   claim if @chain.drawing is some(frame) { 0 <= frame.began_at < @next_refresh }
 
-  // The frames that are measured are the ones that the chain put on screen and counted as shown.
-  claim @meter.showings.map(showing => showing.frame) == @chain.appeared
+  // The chain holds the frames that were drawn, and each is finished by then unless it's being
+  // drawn.
+  claim @drawings.size == @chain.begun
+  claim every frame in @chain.waiting { was_drawn(frame, @drawings) }
+  claim if @chain.drawing is some(frame) { was_drawn(frame, @drawings) }
+  claim every drawing in @drawings {
+    finish_of(drawing) <= @next_refresh or @chain.drawing == drawing.frame
+  }
 
 pub fn Replay.new(arrangement: Arrangement, setup: Setup) -> Replay {
   claim result.arrangement == arrangement and result.frames() == 0
@@ -71,7 +87,14 @@ pub fn Replay.new(arrangement: Arrangement, setup: Setup) -> Replay {
 pub fn Replay.frames(self) -> Int { @chain.begun }
 
 // How `draw` finds and leaves a replay.
-pub spec fn Replay.is_between_frames(self) -> Bool { @chain.drawing is none }
+pub spec fn Replay.is_between_frames(self) -> Bool {
+  @chain.drawing is none
+    and @next_refresh - @period <= @now <= @next_refresh
+    and (@chain.waiting.size > 0) == (@chain.begun > 0)
+}
+
+// The times that its frames took, in order.
+pub spec fn Replay.times(self) -> [DrawTime] { @drawings.map(drawing => drawing.time) }
 
 // Whether the replay should stop, well before its clock could overflow.
 pub fn Replay.is_out_of_time(self) -> Bool { @now > max_clock }
@@ -81,10 +104,19 @@ pub fn Replay.draw(edit self, prediction: Prediction?, time: DrawTime) {
   proved require @is_between_frames()
 
   claim @frames() == old @frames() + 1 and @is_between_frames()
+  claim @times() == old @times() + [time]
 
   begin = @begin_time(prediction)
   @refresh_through(begin)
   @chain.begin_frame(begin)
+
+  spec drawing = Drawing { frame: @chain.drawing else blank, time }
+  prove every showing in @meter.showings { showing.at <= begin } by {
+    periods_between(showing.at, @next_refresh, @period)
+  }
+
+  proof timeline.safe_to_begin(@drawings, @meter.showings, drawing)
+  @drawings = proof_only(@drawings + [drawing])
 
   @now = begin + time
   @refresh_through(@now - 1)
@@ -106,6 +138,7 @@ fn Replay.refresh_through(edit self, time: Int) {
   claim @frames() == old @frames() and @chain.drawing == old @chain.drawing
 
   claim @next_refresh > time and @next_refresh >= old @next_refresh
+  claim @next_refresh <= max(old @next_refresh, time + @period)
 
   // A refresh frees a buffer if a frame is waiting, and never takes one.
   claim @chain.free.size >= old @chain.free.size
@@ -148,6 +181,9 @@ pub spec fn describes(outcome: Outcome, replay: Replay) -> Bool {
 // Ends the replay at the first refresh that could show the last frame. Returns none if no frame was
 // drawn.
 pub fn Replay.finish(take self) -> Outcome? {
+  proved require @is_between_frames()
+
+  claim (result is none) == (old @frames() == 0)
   claim if result is some(outcome) { describes(outcome, old self) }
   claim if result is some(outcome) {
     outcome.shown + outcome.discarded + outcome.pending == old @frames()

@@ -16,10 +16,13 @@ pub data Frame {
   began_at: Int,
 }
 
+// What's on screen before any frame has appeared.
+pub const blank = Frame { number: 0, buffer: 0, began_at: 0 }
+
 pub type SwapChain {
   pub readonly buffer_count: BufferCount,
   pub readonly keeps: Keeps,
-  pub readonly on_screen: Frame,           // At first this is a blank frame, with the number 0.
+  pub readonly on_screen: Frame,
   pub readonly waiting: List<Frame> = [],  // The finished frames, oldest first.
   pub readonly drawing: Frame? = none,
   pub readonly free: List<Buffer>,
@@ -48,7 +51,7 @@ pub type SwapChain {
 
   // Those that count as shown are the ones that appeared, and they did so in order.
   claim @shown == @appeared.size
-  claim if @appeared.last() is some(frame) { frame == @on_screen }
+  claim @on_screen == (@appeared.last() else blank)
   claim every later in 1..@appeared.size { @appeared[later - 1].number < @appeared[later].number }
 
   // A queue discards nothing, and a mailbox holds one finished frame at most.
@@ -63,7 +66,7 @@ pub fn SwapChain.new(buffer_count: BufferCount, keeps: Keeps) -> SwapChain {
   SwapChain {
     buffer_count,
     keeps,
-    on_screen: Frame { number: 0, buffer: 0, began_at: 0 },
+    on_screen: blank,
     free: List.filled_by(buffer_count - 1, at => Buffer(at + 1)),
   }
 }
