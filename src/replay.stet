@@ -7,7 +7,7 @@ import ./forecast { Prediction }
 import ./late_start { OpenRefreshes }
 import ./meter { Meter, Reading, Showing, measures }
 import ./swap_chain { BufferCount, Keeps, SwapChain, blank }
-import ./timeline { Drawing, finish_of, was_drawn }
+import ./timeline { Drawing, Pipeline, finish_of, first_chance, is_due_at, refresh_from, was_drawn }
 import ./units { DrawTime, Period, periods_between, second }
 
 // A 64-bit count of nanoseconds ends at 292 years.
@@ -50,6 +50,7 @@ pub type Replay {
   // The rules about time.
   claim timeline.only_finished_frames_appear(@drawings, @meter.showings)
   claim timeline.screen_is_never_drawn_into(@drawings, @meter.showings)
+  claim every showing in @meter.showings { is_due_at(showing.at, showing.frame, @drawings) }
 
   // The frames that are measured are the ones that the chain put on screen and counted as shown.
   claim @meter.showings.map(showing => showing.frame) == @chain.appeared
@@ -64,11 +65,34 @@ pub type Replay {
   // The chain holds the frames that were drawn, and each is finished by then unless it's being
   // drawn.
   claim @drawings.size == @chain.begun
-  claim every frame in @chain.waiting { was_drawn(frame, @drawings) }
+  claim every at, frame in @chain.waiting {
+    is_due_at(@next_refresh + at * @period, frame, @drawings)
+  }
   claim if @chain.drawing is some(frame) { was_drawn(frame, @drawings) }
   claim every drawing in @drawings {
     finish_of(drawing) <= @next_refresh or @chain.drawing == drawing.frame
   }
+
+  // A frame that has left a queue has had its refresh.
+  claim if @chain.keeps is :every_frame {
+    every at, drawing in @drawings { at >= @chain.shown or drawing.due + @period <= @next_refresh }
+  }
+
+  // The frame that's being drawn will take the first open refresh that it's finished for.
+  claim if @chain.drawing is some(frame) {
+    finished = refresh_from(max(@now, frame.began_at + 1), @period)
+    @next_refresh <= finished
+      and is_due_at(max(finished, first_open(@chain, @next_refresh, @period)), frame, @drawings)
+  }
+
+// The first refresh that no waiting frame would keep from a new one.
+spec fn first_open(chain: SwapChain, next_refresh: Int, period: Period) -> Int {
+  if chain.keeps is :newest { next_refresh } else { next_refresh + chain.waiting.size * period }
+}
+
+spec fn Replay.pipeline(self) -> Pipeline {
+  Pipeline { period: @period, buffers: @chain.buffer_count, keeps: @chain.keeps }
+}
 
 pub fn Replay.new(arrangement: Arrangement, setup: Setup) -> Replay {
   claim result.arrangement == arrangement and result.frames() == 0
@@ -99,18 +123,33 @@ pub spec fn Replay.times(self) -> [DrawTime] { @drawings.map(drawing => drawing.
 // Whether the replay should stop, well before its clock could overflow.
 pub fn Replay.is_out_of_time(self) -> Bool { @now > max_clock }
 
+// A new frame is due at the first refresh that could show it, and no earlier frame is disturbed.
+pub spec fn drew_one_more(before: Replay, after: Replay, time: DrawTime) -> Bool {
+  drawing = after.drawings.last() else return false
+  after.drawings == before.drawings + [drawing]
+    and after.pipeline() == before.pipeline()
+    and drawing.time == time
+    and drawing.due
+      == first_chance(before.drawings, before.pipeline(), drawing.frame.began_at, time)
+}
+
 // Draws the next frame, which turns out to take `time`.
 pub fn Replay.draw(edit self, prediction: Prediction?, time: DrawTime) {
   proved require @is_between_frames()
 
   claim @frames() == old @frames() + 1 and @is_between_frames()
   claim @times() == old @times() + [time]
+  claim drew_one_more(old self, self, time)
 
   begin = @begin_time(prediction)
   @refresh_through(begin)
   @chain.begin_frame(begin)
 
-  spec drawing = Drawing { frame: @chain.drawing else blank, time }
+  spec due = first_chance(@drawings, old @pipeline(), begin, time)
+  spec drawing = Drawing { frame: @chain.drawing else blank, time, due }
+  spec finished = refresh_from(begin + max(time, 1), @period)
+  proof periods_between(finished, @next_refresh, @period)
+  prove due == max(finished, first_open(@chain, @next_refresh, @period))
   prove every showing in @meter.showings { showing.at <= begin } by {
     periods_between(showing.at, @next_refresh, @period)
   }
@@ -120,6 +159,8 @@ pub fn Replay.draw(edit self, prediction: Prediction?, time: DrawTime) {
 
   @now = begin + time
   @refresh_through(@now - 1)
+  proof periods_between(@next_refresh, finished, @period)
+  prove @next_refresh == finished
   @chain.finish_frame()
 }
 
@@ -135,6 +176,8 @@ fn Replay.begin_time(self, prediction: Prediction?) -> Int {
 
 // Runs every refresh up to and including `time`. A long stall takes no longer than a short one.
 fn Replay.refresh_through(edit self, time: Int) {
+  proved require @chain.drawing is none or time < @now
+
   claim @frames() == old @frames() and @chain.drawing == old @chain.drawing
 
   claim @next_refresh > time and @next_refresh >= old @next_refresh

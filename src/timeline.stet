@@ -1,16 +1,44 @@
 // The rules about time, stated over all that happened in a replay. Only claims use this module, and
 // it shares no code with the replay that it judges.
 import ./meter { Showing }
-import ./swap_chain { Frame, blank }
-import ./units { DrawTime }
+import ./swap_chain { BufferCount, Frame, Keeps, blank }
+import ./units { DrawTime, Period }
 
-// A frame, and the recorded time that it took. A list of these has frame 1 first.
-pub spec data Drawing { frame: Frame, time: DrawTime }
+// A list of these has frame 1 first.
+pub spec data Drawing {
+  frame: Frame,
+  time: DrawTime,  // The recorded time that it took.
+  due: Int,        // The refresh that shows it, unless it's discarded or the replay ends first.
+}
+
+// What the timing of frames depends on, besides their drawing times.
+pub data Pipeline { period: Period, buffers: BufferCount, keeps: Keeps }
 
 pub spec fn finish_of(drawing: Drawing) -> Int { drawing.frame.began_at + drawing.time }
 
 pub spec fn was_drawn(frame: Frame, drawings: [Drawing]) -> Bool {
   1 <= frame.number <= drawings.size and drawings[frame.number - 1].frame == frame
+}
+
+// The first refresh at or after `time`.
+pub spec fn refresh_from(time: Int, period: Period) -> Int {
+  opaque
+
+  claim result % period == 0 and time <= result < time + period
+
+  time.ceil_div(period) * period
+}
+
+// The first refresh that could show a frame which follows `earlier`. It comes after the frame has
+// begun, once it's finished, and in a queue, after the refresh of the frame before it.
+pub spec fn first_chance(earlier: [Drawing], pipeline: Pipeline, begin: Int, time: Int) -> Int {
+  finished = refresh_from(begin + max(time, 1), pipeline.period)
+  if pipeline.keeps is :newest or earlier.size == 0 { return finished }
+  max(finished, earlier[earlier.size - 1].due + pipeline.period)
+}
+
+pub spec fn is_due_at(refresh: Int, frame: Frame, drawings: [Drawing]) -> Bool {
+  was_drawn(frame, drawings) and drawings[frame.number - 1].due == refresh
 }
 
 // A frame appears no earlier than its start plus its drawing time.
