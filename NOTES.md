@@ -14,6 +14,10 @@ SPEC.md is silent on these. Each has the answer that the program takes for now.
   recordings with timestamps.
 - **What if nothing meets the limit?** Nothing is recommended, and the report says what limit the
   smoothest arrangement would meet.
+- **May one frame's late start cost a later frame its refresh?** Yes. Rule 5 is about each frame's own
+  wait. A frame that waits also finishes later, so a late queue can miss the second of two hitches in
+  a row, though both were predicted and a plain queue hides them. Avoiding that would mean not
+  waiting while a hitch is remembered.
 
 ## Rules that must always hold
 1. A buffer is never drawn into while it's on screen, or while it holds a frame that's waiting.

@@ -1,6 +1,6 @@
 // Feeds one recording to every arrangement as it's read, so no frame has to be kept in memory.
 import ./forecast { Forecast }
-import ./replay { Arrangement, Outcome, Replay, Setup, describes }
+import ./replay { Arrangement, Outcome, Replay, Setup, describes, drew_one_more }
 import ./units { DrawTime }
 
 pub data TooLong {}
@@ -19,7 +19,12 @@ pub type Comparison {
   // Every arrangement has drawn every frame.
   claim every replay in @replays { replay.frames() == @frames and replay.is_between_frames() }
 
+  // The forecast knows the frames that were already drawn, and no others.
+  claim every replay in @replays { replay.times() == @forecast.recorded }
+
 pub fn Comparison.new(setup: Setup, take forecast: Forecast) -> Comparison {
+  proved require forecast.recorded.size == 0
+
   claim result.frames == 0
 
   var replays = List<Replay>()
@@ -30,6 +35,15 @@ pub fn Comparison.new(setup: Setup, take forecast: Forecast) -> Comparison {
 
 pub fn Comparison.add(edit self, time: DrawTime) {
   claim if succeeds { @frames == old @frames + 1 }
+
+  // Each replay draws the frame, by a prediction that comes only from its earlier frames.
+  spec predicted = (old @forecast).prediction()
+  claim if succeeds {
+    every at, before in old @replays {
+      (old @forecast).should_predict(predicted, before.times())
+        and drew_one_more(before, @replays[at], predicted, time)
+    }
+  }
 
   if @replays.any(replay => replay.is_out_of_time()) { fail TooLong {} }
 

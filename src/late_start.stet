@@ -7,7 +7,7 @@ import ./units { Period }
 pub data OpenRefreshes { first: Int, period: Period }
 
 // The refresh that shows a frame which is finished at this time.
-spec fn shown_at(open: OpenRefreshes, finish: Int) -> Int {
+pub spec fn shown_at(open: OpenRefreshes, finish: Int) -> Int {
   open.first + max(finish - open.first, 0).ceil_div(open.period) * open.period
 }
 

@@ -55,8 +55,11 @@ pub type Replay {
   // The frames that are measured are the ones that the chain put on screen and counted as shown.
   claim @meter.showings.map(showing => showing.frame) == @chain.appeared
 
+  claim @chain.keeps == @arrangement.keeps and @meter.period == @period
+  claim if @chain.keeps is :newest { @chain.buffer_count == 3 }
+
   // The next refresh is later than all that has happened.
-  claim @meter.period == @period and @now >= 0
+  claim @now >= 0
   claim @next_refresh > 0 and @next_refresh % @period == 0
   claim every showing in @meter.showings { showing.at < @next_refresh }
   claim every frame in @chain.waiting { 0 <= frame.began_at < @next_refresh }
@@ -65,12 +68,13 @@ pub type Replay {
   // The chain holds the frames that were drawn, and each is finished by then unless it's being
   // drawn.
   claim @drawings.size == @chain.begun
+  claim @now == if @drawings.last() is some(drawing) { finish_of(drawing) } else { 0 }
   claim every at, frame in @chain.waiting {
     is_due_at(@next_refresh + at * @period, frame, @drawings)
   }
   claim if @chain.drawing is some(frame) { was_drawn(frame, @drawings) }
-  claim every drawing in @drawings {
-    finish_of(drawing) <= @next_refresh or @chain.drawing == drawing.frame
+  claim every at, drawing in @drawings {
+    finish_of(drawing) <= @next_refresh or @chain.drawing?.number == at + 1
   }
 
   // A frame that has left a queue has had its refresh.
@@ -95,7 +99,7 @@ spec fn Replay.pipeline(self) -> Pipeline {
 }
 
 pub fn Replay.new(arrangement: Arrangement, setup: Setup) -> Replay {
-  claim result.arrangement == arrangement and result.frames() == 0
+  claim result.arrangement == arrangement and result.frames() == 0 and result.times().size == 0
   claim result.is_between_frames()
 
   Replay {
@@ -123,12 +127,24 @@ pub spec fn Replay.times(self) -> [DrawTime] { @drawings.map(drawing => drawing.
 // Whether the replay should stop, well before its clock could overflow.
 pub fn Replay.is_out_of_time(self) -> Bool { @now > max_clock }
 
-// A new frame is due at the first refresh that could show it, and no earlier frame is disturbed.
-pub spec fn drew_one_more(before: Replay, after: Replay, time: DrawTime) -> Bool {
+spec fn Replay.should_begin_at(self, begin: Int, prediction: Prediction?) -> Bool {
+  plan = if @arrangement.starts_late { prediction } else { none }
+  timeline.begins_on_time(@drawings, @pipeline(), begin, plan)
+}
+
+// A new frame begins when it should, and is due at the first refresh that could show it. No earlier
+// frame is disturbed.
+pub spec fn drew_one_more(
+  before: Replay,
+  after: Replay,
+  prediction: Prediction?,
+  time: DrawTime,
+) -> Bool {
   drawing = after.drawings.last() else return false
   after.drawings == before.drawings + [drawing]
     and after.pipeline() == before.pipeline()
     and drawing.time == time
+    and before.should_begin_at(drawing.frame.began_at, prediction)
     and drawing.due
       == first_chance(before.drawings, before.pipeline(), drawing.frame.began_at, time)
 }
@@ -139,13 +155,29 @@ pub fn Replay.draw(edit self, prediction: Prediction?, time: DrawTime) {
 
   claim @frames() == old @frames() + 1 and @is_between_frames()
   claim @times() == old @times() + [time]
-  claim drew_one_more(old self, self, time)
+  claim drew_one_more(old self, self, prediction, time)
 
   begin = @begin_time(prediction)
   @refresh_through(begin)
-  @chain.begin_frame(begin)
+  @begin_frame(begin, time)
+  @refresh_through(@now - 1)
+  @finish_frame()
+}
 
-  spec due = first_chance(@drawings, old @pipeline(), begin, time)
+fn Replay.begin_frame(edit self, begin: Int, time: DrawTime) {
+  proved require @chain.drawing is none and @chain.free.size > 0
+  proved require begin >= 0 and @next_refresh - @period <= begin < @next_refresh
+
+  spec due = first_chance(old @drawings, old @pipeline(), begin, time)
+  claim @chain.drawing is some(frame)
+    and frame.began_at == begin
+    and @drawings == old @drawings + [Drawing { frame, time, due }]
+  claim @now == begin + time and @next_refresh == old @next_refresh
+  claim @arrangement == old @arrangement and @pipeline() == old @pipeline()
+
+  @chain.begin_frame(begin)
+  @now = begin + time
+
   spec drawing = Drawing { frame: @chain.drawing else blank, time, due }
   spec finished = refresh_from(begin + max(time, 1), @period)
   proof periods_between(finished, @next_refresh, @period)
@@ -156,21 +188,39 @@ pub fn Replay.draw(edit self, prediction: Prediction?, time: DrawTime) {
 
   proof timeline.safe_to_begin(@drawings, @meter.showings, drawing)
   @drawings = proof_only(@drawings + [drawing])
+}
 
-  @now = begin + time
-  @refresh_through(@now - 1)
-  proof periods_between(@next_refresh, finished, @period)
-  prove @next_refresh == finished
+fn Replay.finish_frame(edit self) {
+  proved require @chain.drawing is not none and @now <= @next_refresh
+
+  claim @chain.drawing is none and @chain.waiting.size > 0
+  claim @pipeline() == old @pipeline()
+
+  spec finished = refresh_from(max(@now, (@chain.drawing else blank).began_at + 1), @period)
+  prove @next_refresh == finished by { periods_between(@next_refresh, finished, @period) }
   @chain.finish_frame()
 }
 
 // When the next frame will begin. This isn't told how long the frame will really take.
 fn Replay.begin_time(self, prediction: Prediction?) -> Int {
+  proved require @is_between_frames()
+
+  claim @should_begin_at(result, prediction)
+  claim result >= @now and (result >= @next_refresh or @chain.free.size > 0)
+
   // If every buffer is in use then a frame is waiting, so the next refresh frees one.
   ready = if @chain.free.is_empty() { @next_refresh } else { @now }
+  prove ready == timeline.ready_at(@drawings, @pipeline())
   if not @arrangement.starts_late { return ready }
 
   open = OpenRefreshes { first: @next_refresh + @chain.waiting.size * @period, period: @period }
+
+  // These really are the refreshes that are open.
+  prove ready < open.first
+  prove open.first == (@drawings.last()?.due else 0) + @period
+  prove open.first % @period == 0
+  proof open_refreshes_agree(@drawings, @pipeline(), open)
+
   late_start.begin_time(ready, open, prediction else return ready)
 }
 
@@ -179,6 +229,8 @@ fn Replay.refresh_through(edit self, time: Int) {
   proved require @chain.drawing is none or time < @now
 
   claim @frames() == old @frames() and @chain.drawing == old @chain.drawing
+  claim @arrangement == old @arrangement and @pipeline() == old @pipeline()
+  claim @now == old @now and @drawings == old @drawings
 
   claim @next_refresh > time and @next_refresh >= old @next_refresh
   claim @next_refresh <= max(old @next_refresh, time + @period)
@@ -241,4 +293,26 @@ pub fn Replay.finish(take self) -> Outcome? {
     pending: @chain.pending(),
     seen: try @meter.reading(),
   }
+}
+
+// A late start plans by the same refreshes that a queue will really give its frame.
+proof fn open_refreshes_agree(earlier: [Drawing], pipeline: Pipeline, open: OpenRefreshes) {
+  require pipeline.keeps is :every_frame, open.period == pipeline.period
+  require open.first == (earlier.last()?.due else 0) + open.period, open.first % open.period == 0
+
+  claim every begin: Int {
+    every time: Int {
+      begin < 0
+        or first_chance(earlier, pipeline, begin, time)
+          == late_start.shown_at(open, begin + max(time, 1))
+    }
+  } by {
+    shown_at_rounds_up(open, begin + max(time, 1))
+  }
+}
+
+proof fn shown_at_rounds_up(open: OpenRefreshes, finish: Int) {
+  require open.first % open.period == 0
+
+  claim late_start.shown_at(open, finish) == max(open.first, refresh_from(finish, open.period))
 }

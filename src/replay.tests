@@ -74,6 +74,13 @@ test "only a queue can begin early enough for a hitch that it expects" {
   expect play(:late_queue, times).seen.repeats == 0
 }
 
+// See the open question about rule 5 in NOTES.md.
+test "a late start spends the slack that a second hitch would have needed" {
+  times = [15, 2, 2, 15, 15, 2]
+  expect play(:queue, times).seen.repeats == 0
+  expect play(:late_queue, times).seen.repeats == 1
+}
+
 test "steady drawing is never worse for starting late" (time: u8, frames: u8) {
   times = List.filled(Int(frames) + 1, Int(time))
   late = play(:late_double, times).seen

@@ -1,5 +1,6 @@
 // The rules about time, stated over all that happened in a replay. Only claims use this module, and
 // it shares no code with the replay that it judges.
+import ./forecast { Prediction }
 import ./meter { Showing }
 import ./swap_chain { BufferCount, Frame, Keeps, blank }
 import ./units { DrawTime, Period }
@@ -35,6 +36,37 @@ pub spec fn first_chance(earlier: [Drawing], pipeline: Pipeline, begin: Int, tim
   finished = refresh_from(begin + max(time, 1), pipeline.period)
   if pipeline.keeps is :newest or earlier.size == 0 { return finished }
   max(finished, earlier[earlier.size - 1].due + pipeline.period)
+}
+
+// The earliest that a frame which follows `earlier` could begin. The frame before it has to be
+// finished, and in a queue, the refresh that frees its buffer has to have come.
+pub spec fn ready_at(earlier: [Drawing], pipeline: Pipeline) -> Int {
+  previous = earlier.last() else return 0
+  frees_it = earlier.size + 1 - pipeline.buffers
+  if pipeline.keeps is :newest or frees_it < 0 { return finish_of(previous) }
+  max(finish_of(previous), earlier[frees_it].due)
+}
+
+// Whether a frame which follows `earlier` begins when it should. With no prediction to plan a late
+// start by, that's as soon as it can.
+pub spec fn begins_on_time(
+  earlier: [Drawing],
+  pipeline: Pipeline,
+  begin: Int,
+  plan: Prediction?,
+) -> Bool {
+  opaque
+
+  ready = ready_at(earlier, pipeline)
+  prediction = plan else return begin == ready
+
+  costs_no_refresh = every time in prediction.fastest..=prediction.slowest {
+    first_chance(earlier, pipeline, begin, time) == first_chance(earlier, pipeline, ready, time)
+  }
+
+  aim = first_chance(earlier, pipeline, ready, prediction.fastest)
+  is_latest = first_chance(earlier, pipeline, begin + 1, prediction.slowest) > aim
+  begin >= ready and costs_no_refresh and is_latest
 }
 
 pub spec fn is_due_at(refresh: Int, frame: Frame, drawings: [Drawing]) -> Bool {
