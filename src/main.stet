@@ -34,6 +34,25 @@ Options is cli.Cli {
 
 type Refused { line_number: Int, reason: recording.BadLine }
 
+// There's no report on part of a recording: it's written only once all of the input has been read,
+// with every line understood and no frame refused.
+claim before io.write_stdout(_) {
+  io.Reader.each_line returned _
+    and recording.parse_line never failed
+    and Comparison.add never failed
+}
+
+// Each time that's read is replayed as it is, and none is skipped or replayed twice.
+claim before Comparison.add(_, time) {
+  last recording.parse_line returned parsed and parsed == time
+}
+
+claim before io.write_stdout(_) { Comparison.add.calls.size == times_read() }
+
+spec fn times_read() -> Int {
+  recording.parse_line.calls.count(call => call.result is some(some(_)))
+}
+
 fn each_draw_time<E>(file: cli.FileOrDash?, handle: fn(DrawTime) fails E) {
   var line_number = 0
   io.reader_or_stdin(file?.path()).each_line(line => {
