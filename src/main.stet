@@ -49,6 +49,16 @@ claim before Comparison.add(_, time) {
 
 claim before io.write_stdout(_) { Comparison.add.calls.size == times_read() }
 
+// The report is given those results, and the best of all their outcomes for the limit that it
+// states.
+claim before report.text(results, _, limit, best) {
+  (last Comparison.finish returned finished and finished == results)
+    and last recommend.best(outcomes, asked) returned chosen
+    and outcomes == results.outcomes
+    and asked == limit
+    and chosen == best
+}
+
 spec fn times_read() -> Int {
   recording.parse_line.calls.count(call => call.result is some(some(_)))
 }
