@@ -98,6 +98,17 @@ test "the options reach the replay" with scenarios {
   })
 }
 
+test "the defaults are the documented ones" with scenarios {
+  with_tool(() => {
+    // The hitch is forgotten partway through, so the length of the history shows.
+    input = "15\n" + "2\n".repeat(40)
+    defaults = "--limit 2 --hz 60 --queue 3 --history 30 --margin 1"
+    viewport = "--width 1920 --height 1080 --pixel-bytes 4"
+    stated = run_command("{defaults} {viewport}", input: input)
+    expect stated.exit_code == 0 and run_command("", input: input) == stated
+  })
+}
+
 test "an option that's out of range is refused" with scenarios {
   with_tool(() => {
     expect run_command("in --hz 0") == refusal("--hz must be 1 to 10000 (see --help)")
@@ -117,6 +128,15 @@ test "a bad recording gets no report" with scenarios {
       == refusal("line 2: a drawing time has to be from 0 to 3600000 ms")
     expect run_command("", input: "4 # a stroke\r50\r60\r")
       == refusal("line 1: lines have to end with LF or CR LF, and not with CR alone")
+  })
+}
+
+test "a long line is read to its end" with scenarios {
+  with_tool(() => {
+    gap = " ".repeat(200_000)
+    expect run_command("", input: "4 #{gap}9\n{gap}12.5\n3") == run_command("in")
+    expect run_command("", input: "4\n5{gap}6")
+      == refusal("line 2: expected one drawing time in milliseconds, such as 4.25")
   })
 }
 
