@@ -97,6 +97,7 @@ pub fn Forecast.record(edit self, time: DrawTime) {
   }
 
   for at in reverse 1..@slots.size {
+    // The slots that are done reach to the end of the block. The others still have one frame each.
     invariant every position, slot in @slots {
       end = if position < at - 1 { start + position + 1 } else { @recorded.size }
       slot == span_of(@recorded, start + position, end)

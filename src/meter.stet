@@ -92,8 +92,6 @@ pub fn Meter.reading(self) -> Reading? {
 
   prove every later in 1..@showings.size {
     @showings[later - 1].at / @period < @showings[later].at / @period
-  } by {
-    periods_between(@showings[later - 1].at, @showings[later].at, @period)
   }
 
   proof count_skipped(@showings.map(showing => showing.at / @period))
@@ -128,8 +126,6 @@ proof fn count_skipped(rising: [Int]) {
     count_skipped(earlier)
     prove range_list(first, middle).count(number => not rising.has(number))
       == range_list(first, middle).count(number => not earlier.has(number))
-    prove every number in middle..end - 1 { not rising.has(number) }
     prove range_list(middle, end - 1).count(number => not rising.has(number)) == end - 1 - middle
-    prove range_list(middle, end).count(number => not rising.has(number)) == end - 1 - middle
   }
 }

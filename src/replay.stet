@@ -197,7 +197,7 @@ fn Replay.finish_frame(edit self) {
   claim @pipeline() == old @pipeline()
 
   spec finished = refresh_from(max(@now, (@chain.drawing else blank).began_at + 1), @period)
-  prove @next_refresh == finished by { periods_between(@next_refresh, finished, @period) }
+  prove @next_refresh == finished
   @chain.finish_frame()
 }
 
