@@ -34,6 +34,7 @@ pub fn Comparison.new(setup: Setup, take forecast: Forecast) -> Comparison {
 }
 
 pub fn Comparison.add(edit self, time: DrawTime) {
+  claim fails == any replay in old @replays { replay.is_out_of_time() }
   claim if succeeds { @frames == old @frames + 1 }
 
   // Each replay draws the frame, by a prediction that comes only from its earlier frames.

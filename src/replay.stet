@@ -270,6 +270,7 @@ pub spec fn describes(outcome: Outcome, replay: Replay) -> Bool {
   showings = replay.final_showings()
   outcome.arrangement == replay.arrangement
     and outcome.shown == showings.size
+    and outcome.discarded == replay.chain.discarded
     and measures(outcome.seen, showings, replay.period)
 }
 
