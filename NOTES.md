@@ -14,17 +14,19 @@ SPEC.md is silent on these. Each has the answer that the program takes for now.
   recordings with timestamps.
 - **What if nothing meets the limit?** Nothing is recommended, and the report says what limit the
   smoothest arrangement would meet.
-- **May one frame's late start cost a later frame its refresh?** Yes. Rule 5 is about each frame's own
-  wait. A frame that waits also finishes later, so a late queue can miss the second of two hitches in
-  a row, though both were predicted and a plain queue hides them. Avoiding that would mean not
-  waiting while a hitch is remembered.
+- **May one frame's late start cost a later frame its refresh?** Yes. Rule 5 is about each frame's
+  own wait. A frame that waits also finishes later, so a late queue can miss the second of two
+  hitches in a row, though both were predicted and a plain queue hides them. Avoiding that would
+  mean not waiting while a hitch is remembered.
 
 ## Rules that must always hold
 1. A buffer is never drawn into while it's on screen, or while it holds a frame that's waiting.
-2. Frames never appear out of order, or before they're finished.
-3. Every recorded frame is counted exactly once: as shown, discarded or pending.
+2. Frames never appear out of order, or before they're finished. A refresh shows one new frame at
+   most.
+3. Every recorded frame is counted exactly once for each arrangement: as shown, discarded or pending.
 4. The recommendation meets my limit, and nothing else that meets it has a lower measured delay. If
-   anything meets the limit, I get a recommendation.
+   anything meets the limit, I get a recommendation. If nothing does, I'm offered the lowest limit
+   that would be met.
 5. A late start is planned only from frames that were already drawn, and it doesn't cost a frame its
    refresh unless that frame's time was outside the prediction.
 6. A recording that can't be understood is refused. I never get a report on a part of it.

@@ -55,17 +55,42 @@ recording, and 3 if the report couldn't be written.
 The pen is read as a frame begins. The delay leaves out the tablet's and the panel's own lag.
 
 ## How it's checked
-**Proved:**
-- A buffer is never drawn into while it's on screen or holds a waiting frame.
-- Each frame that appears is a finished one, and is later than the frame before it.
-- Each arrangement's shown, discarded and pending frames add up to the frames that it was given.
-- Given the measurements, the recommendation meets the limit, and nothing else that meets it has a
-  lower mean delay. There's a recommendation whenever any arrangement meets the limit.
-- Given a prediction and the refreshes that are open, the time chosen for a late start doesn't cost
-  the frame a refresh if its drawing time is within the prediction.
+**Proved,** for every recording and every arrangement:
+- **Buffers.** A buffer is free whenever a frame begins. It's never drawn into while it holds a
+  waiting frame, or between the refresh that puts it on screen and the one that takes it off.
+- **When frames appear.** They appear in order, only at refreshes, one at most at each, and no
+  earlier than their start plus their drawing time. A frame that appears does so at the first
+  refresh that could show it.
+- **When frames begin.** Without a late start, a frame begins as soon as the one before it is
+  finished and a buffer is free.
+- **Late starts.** A prediction runs from the fastest to the slowest of the latest frames that were
+  already drawn, with the margin added to the slowest. If a frame's time is within it, the frame
+  gets the same refresh as it would have by beginning at once. If it began any later, the slowest
+  predicted time would miss the refresh that it aims for. This covers a frame's own wait, which can
+  still cost a later frame its refresh (see NOTES.md).
+- **Counts.** The results have one outcome for each arrangement, whose shown, discarded and pending
+  frames add up to the frames that were read.
+- **Measurements.** The frames that count as shown are the ones that appeared. The mean delay is
+  their mean, rounded down to a nanosecond. The repeats are the refreshes with no new frame, from
+  the first of those frames to the last.
+- **The recommendation.** It's chosen from all the outcomes, it meets the limit, and nothing else
+  that meets it has a lower mean delay. There's one whenever any arrangement meets the limit.
+  Otherwise, the smoothest arrangement's share is the lowest limit that would be met.
+- **No partial report.** A report is only written once the input has been read to its end with no
+  line refused, and each time that was parsed has been replayed once.
 
-**Only tested:** when frames begin, finish and appear, the predictions, and the measurements. They're
-compared with a separate model that steps through every tick of a clock. Reading the recording, the
-memory figures and the report's text are tested on examples.
+src/timeline.stet defines the rules about time, and `measures` in src/meter.stet the measurements.
 
-**Checked as it runs:** that a buffer is free when a frame begins, and that no arithmetic overflows.
+**Only tested.** The proofs start at the parsed times and the settings, and stop at the values that
+the report is written from. Tests cover the rest:
+- That every line reaches the parser, what a line means, and that a good recording is accepted.
+- That the options reach the replay, the period that a rate gives, and each arrangement's number of
+  buffers and way of using them.
+- The worst delay, the freeze, the judder and the mean drawing time. Whole results are compared with
+  a separate model that steps through every tick of a clock.
+- How ties are broken, the memory figures, the exit codes and the report's text, including that the
+  limit it offers is the smoothest arrangement's share.
+
+**Checked as it runs:** that no arithmetic overflows. An overflow would stop the program with no
+report, and the proofs are about the runs that have none. A script tries the longest replay that's
+allowed.
