@@ -23,7 +23,7 @@ SPEC.md is silent on these. Each has the answer that the program takes for now.
 1. A buffer is never drawn into while it's on screen, or while it holds a frame that's waiting.
 2. Frames never appear out of order, or before they're finished. A refresh shows one new frame at
    most.
-3. Every recorded frame is counted exactly once for each arrangement: as shown, discarded or pending.
+3. Every recorded frame is counted exactly once per arrangement: as shown, discarded or pending.
 4. The recommendation meets my limit, and nothing else that meets it has a lower measured delay. If
    anything meets the limit, I get a recommendation. If nothing does, I'm offered the lowest limit
    that would be met.
