@@ -70,6 +70,22 @@ test "if nothing is smooth enough, the report gives a limit that would be met" w
   })
 }
 
+test "a frame that takes a whole number of refreshes doesn't need one more" with scenarios {
+  with_tool(() => {
+    // Three refreshes take exactly 25 ms, though one isn't a whole number of nanoseconds.
+    report = run_command("--hz 120 --limit 60", input: "25\n".repeat(4)).stdout
+    expect report.contains("Recommended: double buffer\nIts delay of 25.00 ms")
+  })
+}
+
+test "a late start that finishes exactly at an earlier refresh makes it" with scenarios {
+  with_tool(() => {
+    // The second frame is given 53 ms, so it finishes exactly three refreshes early.
+    report = run_command("--hz 60 --margin 1", input: "52\n3\n").stdout
+    expect report.contains("double buffer, late start  34.83 ms")
+  })
+}
+
 type ShortMs = Int where 0 <= it <= 40
 
 test "the printed limit is met, and one just below it isn't" (times: List<ShortMs>) with scenarios {
