@@ -87,6 +87,30 @@ test "a late start that finishes exactly at an earlier refresh makes it" with sc
 }
 
 type ShortMs = Int where 0 <= it <= 40
+type Speedup = Int where 2 <= it <= 24
+
+// The words of a report, without its heading and its lengths of time.
+fn untimed_words(hz: Int, margin: Int, times: [Int]) -> List<Text> {
+  input = times.map(time => "{time}\n").join("")
+  report = run_command("--hz {hz} --margin {margin} --history 2", input: input).stdout
+  words = report.lines()[2..].join(" ").replace(" ms", "ms").words().map(word => "{word}")
+  words.filter(word => not word.ends_with("ms"))
+}
+
+test "speeding up the display and the drawing alike changes no count or verdict" (
+  speedup: Speedup,
+  margin: ShortMs,
+  first: ShortMs,
+  rest: List<ShortMs>,
+) with scenarios {
+  with_tool(() => {
+    times: List<Int> = [Int(first)] + rest.map(time => Int(time))
+
+    // At 10 Hz a refresh takes 100 ms, so there's nothing to round.
+    expect untimed_words(10 * speedup, margin, times)
+      == untimed_words(10, margin * speedup, times.map(time => time * speedup))
+  })
+}
 
 test "the printed limit is met, and one just below it isn't" (times: List<ShortMs>) with scenarios {
   with_tool(() => {
