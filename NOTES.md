@@ -39,12 +39,14 @@ SPEC.md is silent on these. Each has the answer that the program takes for now.
 - A replay ends at the first refresh that could show the last frame. Frames that are still queued
   then are pending, and have no delay measured.
 - The first frame has no prediction, so it begins at once.
-- Times are kept in whole nanoseconds. Mean delays are compared to the nanosecond, though they're
-  printed to 0.01 ms. A tie goes to the fewest buffers, and then to the first in the report.
+- Drawing times are read to the nearest nanosecond. Refresh n comes after exactly n / rate seconds.
+- Mean delays are compared to a trillionth of a refresh, though they're printed to 0.01 ms. A tie
+  goes to the fewest buffers, and then to the first in the report.
 - A share that's exactly at the limit meets it. Shares are printed rounded up, so that one which
   misses never looks as if it met it.
 - Memory is the color buffers alone: buffers x width x height x bytes in a pixel.
-- A drawing time is from 0 to an hour, and a replay can last 100 years of simulated time, so that
-  the clock can't overflow. Anything beyond those is refused, and so is a recording with no frames.
+- A drawing time is from 0 to an hour, and a replay can last as many refreshes as 100 years have at
+  10,000 Hz, so that no count overflows. Anything beyond those is refused, and so is a recording
+  with no frames.
 - Lines end with LF or CR LF. A comment that goes on after a lone CR is refused, since it could be
   hiding frames.

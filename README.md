@@ -71,8 +71,8 @@ The pen is read as a frame begins. The delay leaves out the tablet's and the pan
 - **Counts.** The results have one outcome for each arrangement, whose shown, discarded and pending
   frames add up to the frames that were read.
 - **Measurements.** The frames that count as shown are the ones that appeared. The mean delay is
-  their mean, rounded down to a nanosecond. The repeats are the refreshes with no new frame, from
-  the first of those frames to the last.
+  their mean, rounded down to a trillionth of a refresh. The repeats are the refreshes with no new
+  frame, from the first of those frames to the last.
 - **The recommendation.** It's chosen from all the outcomes, it meets the limit, and nothing else
   that meets it has a lower mean delay. There's one whenever any arrangement meets the limit.
   Otherwise, the smoothest arrangement's share is the lowest limit that would be met.
@@ -84,7 +84,7 @@ src/timeline.stet defines the rules about time, and `measures` in src/meter.stet
 **Only tested.** The proofs start at the parsed times and the settings, and stop at the values that
 the report is written from. Tests cover the rest:
 - That every line reaches the parser, what a line means, and that a good recording is accepted.
-- That the options reach the replay, the period that a rate gives, and each arrangement's number of
+- That the options reach the replay, the refresh rate among them, and each arrangement's number of
   buffers and way of using them.
 - The worst delay, the freeze, the judder and the mean drawing time. Whole results are compared with
   a separate model that steps through every tick of a clock.

@@ -1,16 +1,16 @@
 // Feeds one recording to every arrangement as it's read, so no frame has to be kept in memory.
 import ./forecast { Forecast }
 import ./replay { Arrangement, Outcome, Replay, Setup, describes, drew_one_more }
-import ./units { DrawTime }
+import ./units { DrawTime, Ticks }
 
 pub data TooLong {}
-pub data Results { frames: Int, mean_draw_time: Int, outcomes: List<Outcome> }
+pub data Results { frames: Int, mean_draw_time: Ticks, outcomes: List<Outcome> }
 
 pub type Comparison {
   replays: List<Replay>,
   forecast: Forecast,
   frames: Int = 0,
-  total_draw_time: Int = 0,
+  total_draw_time: Ticks = 0,
 }
   // There's one replay for each arrangement.
   claim @replays.size == Arrangement.all.size

@@ -27,8 +27,9 @@ test "every short recording of a few times matches the model" {
 
 test "a recording that would overflow the clock is refused" {
   set_time_limit(120s)
-  hour = 3_600_000_000_000
-  var comparison = Comparison(Setup { period: 10, queue_buffers: 3 }, Forecast(1, 0))
+  hour = i128(3600 * 10_000) * units.ticks_per_refresh  // At 10,000 Hz.
+  setup = Setup { period: units.ticks_per_refresh, queue_buffers: 3 }
+  var comparison = Comparison(setup, Forecast(1, 0))
   for _ in 0..=100 * 365 * 24 { comparison.add(hour) }
   expect comparison.add(1) fails TooLong {}
   expect comparison.replays.all(replay => replay.frames() == 876_001)

@@ -1,6 +1,6 @@
 // The screen and the viewport that a recording is replayed on.
 import ./swap_chain { BufferCount }
-import ./units { Period, second }
+import ./units { DrawTime, RecordedTime, Ticks, second, ticks_per_refresh }
 
 pub type Thousandths = Decimal(3)
 
@@ -10,8 +10,15 @@ pub type PixelBytes = Int where 1 <= it <= 1024
 
 pub data Display { hz: Hertz, width: Pixels, height: Pixels, pixel_bytes: PixelBytes }
 
-// This is rounded to the nearest nanosecond.
-pub fn Display.period(self) -> Period { (1000 * second + @hz.units / 2) / @hz.units }
+pub fn Display.ticks(self, nanoseconds: RecordedTime) -> DrawTime {
+  // Nothing is rounded: counted in refreshes, the result is the seconds times the rate.
+  claim result * second * 1000 == nanoseconds * @hz.units * ticks_per_refresh
+
+  i128(nanoseconds) * @hz.units
+}
+
+// This rounds down, and is only for printing.
+pub fn Display.nanoseconds(self, ticks: Ticks) -> Int { Int(ticks / @hz.units) }
 
 // The bytes that this many buffers take.
 pub fn Display.memory(self, buffers: BufferCount) -> Int {
@@ -20,8 +27,9 @@ pub fn Display.memory(self, buffers: BufferCount) -> Int {
 
 test "a period is the inverse of the rate" {
   display = Display { hz: 60, width: 1920, height: 1080, pixel_bytes: 4 }
-  expect display.period() == 16_666_667
-  expect Display { ..display, hz: 59.94 }.period() == 16_683_350
-  expect Display { ..display, hz: 1 }.period() == second
+  expect display.nanoseconds(ticks_per_refresh) == 16_666_666
+  expect Display { ..display, hz: 59.94 }.nanoseconds(ticks_per_refresh) == 16_683_350
+  expect Display { ..display, hz: 1 }.nanoseconds(ticks_per_refresh) == second
+  expect display.ticks(second) == 60 * ticks_per_refresh
   expect display.memory(3) == 24_883_200
 }

@@ -1,10 +1,10 @@
 // Predicts the next drawing time from the latest ones: no faster than the fastest of them, and no
 // slower than the slowest plus a margin.
-import ./units { DrawTime, max_draw_time }
+import ./units { DrawTime, Ticks, max_draw_time }
 
 pub type History = Int where 1 <= it <= 1_000_000  // How many frames a prediction looks back.
 
-pub data Prediction { fastest: Int, slowest: Int }
+pub data Prediction { fastest: Ticks, slowest: Ticks }
 
 // Whether this is the prediction that should follow these times, given the history and the margin.
 pub spec fn Forecast.should_predict(self, prediction: Prediction?, times: [DrawTime]) -> Bool {

@@ -1,21 +1,21 @@
 // Chooses when to begin a frame, so that the pen is read as late as possible.
 import ./forecast { Prediction }
-import ./units { Period }
+import ./units { Period, Ticks, round_up }
 
 // The refreshes that a new frame could have: the first one that no waiting frame will take, and all
 // those after it.
-pub data OpenRefreshes { first: Int, period: Period }
+pub data OpenRefreshes { first: Ticks, period: Period }
 
 // The refresh that shows a frame which is finished at this time.
 pub spec fn shown_at(open: OpenRefreshes, finish: Int) -> Int {
-  open.first + max(finish - open.first, 0).ceil_div(open.period) * open.period
+  open.first + Int(max(finish - open.first, 0)).ceil_div(open.period) * open.period
 }
 
 // Returns when to begin a frame that could begin at `ready`.
 //
 // It aims for the refresh that the fastest prediction could make, and leaves time for the slowest.
 // Aiming by the slowest too would halve the frame rate for as long as one hitch was remembered.
-pub fn begin_time(ready: Int, open: OpenRefreshes, prediction: Prediction) -> Int {
+pub fn begin_time(ready: Ticks, open: OpenRefreshes, prediction: Prediction) -> Ticks {
   claim result >= ready
 
   // Waiting never costs a frame its refresh, if its time is within the prediction.
@@ -29,7 +29,7 @@ pub fn begin_time(ready: Int, open: OpenRefreshes, prediction: Prediction) -> In
   }
 
   overrun = ready + prediction.fastest - open.first
-  target = if overrun <= 0 { open.first } else { open.first + overrun.round_up(open.period) }
+  target = if overrun <= 0 { open.first } else { open.first + round_up(overrun, open.period) }
 
   // Even a frame that takes no time has to begin before its refresh, and not at it.
   max(ready, target - max(prediction.slowest, 1))

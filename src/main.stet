@@ -9,7 +9,7 @@ import ./recording
 import ./replay { Setup }
 import ./report
 import ./swap_chain { max_buffers }
-import ./units { DrawTime, Milliseconds }
+import ./units { Milliseconds, RecordedTime, ticks_per_refresh }
 
 type QueueBuffers = Int where 3 <= it <= max_buffers
 type Margin = Milliseconds where 0 <= it <= 1000
@@ -44,7 +44,10 @@ claim before io.write_stdout(_) {
 
 // Each time that's read is replayed as it is, and none is skipped or replayed twice.
 claim before Comparison.add(_, time) {
-  last recording.parse_line returned parsed and parsed == time
+  last recording.parse_line returned parsed
+    and last Display.ticks(_, nanoseconds) returned ticks
+    and nanoseconds == parsed
+    and ticks == time
 }
 
 claim before io.write_stdout(_) { Comparison.add.calls.size == times_read() }
@@ -63,7 +66,7 @@ spec fn times_read() -> Int {
   recording.parse_line.calls.count(call => call.result is some(some(_)))
 }
 
-fn each_draw_time<E>(file: cli.FileOrDash?, handle: fn(DrawTime) fails E) {
+fn each_draw_time<E>(file: cli.FileOrDash?, handle: fn(RecordedTime) fails E) {
   var line_number = 0
   io.reader_or_stdin(file?.path()).each_line(line => {
     line_number += 1
@@ -81,9 +84,9 @@ fn main() -> u8 {
     pixel_bytes: options.pixel_bytes,
   }
 
-  setup = Setup { period: display.period(), queue_buffers: options.queue }
-  var comparison = Comparison(setup, Forecast(options.history, options.margin.units))
-  each_draw_time(options.file, time => comparison.add(time)) catch e {
+  setup = Setup { period: ticks_per_refresh, queue_buffers: options.queue }
+  var comparison = Comparison(setup, Forecast(options.history, display.ticks(options.margin.units)))
+  each_draw_time(options.file, time => comparison.add(display.ticks(time))) catch e {
     return match e {
       Refused(bad) => io.report(2, "framequeue: line {bad.line_number}: {bad.reason.message}")
       TooLong(_) => io.report(2, "framequeue: the replay would last over 100 years")

@@ -1,19 +1,19 @@
-// Measures what the viewer sees, from the frames as they appear. Times are in nanoseconds.
+// Measures what the viewer sees, from the frames as they appear.
 import ./swap_chain { Frame }
-import ./units { Period, periods_between }
+import ./units { Period, Ticks, periods_between }
 
 // A frame, and the time of the refresh that first showed it.
-pub data Showing { frame: Frame, at: Int }
+pub data Showing { frame: Frame, at: Ticks }
 
 pub spec fn delay_of(showing: Showing) -> Int { showing.at - showing.frame.began_at }
 
 pub data Reading {
-  mean_delay: Int,  // From the start of a frame's drawing to the refresh that first shows it.
-  worst_delay: Int,
-  refreshes: Int,     // From the one that shows the first frame to the one that shows the last.
-  repeats: Int,       // The refreshes among those that showed no new frame.
-  longest_hold: Int,  // The longest that one frame stayed on screen.
-  judder: Int,        // The mean change in delay from one shown frame to the next.
+  mean_delay: Ticks,  // From the start of a frame's drawing to the refresh that first shows it.
+  worst_delay: Ticks,
+  refreshes: Int,       // From the one that shows the first frame to the one that shows the last.
+  repeats: Int,         // The refreshes among those that showed no new frame.
+  longest_hold: Ticks,  // The longest that one frame stayed on screen.
+  judder: Ticks,        // The mean change in delay from one shown frame to the next.
 } where 0 <= repeats < refreshes
 
 // The two measurements that decide the recommendation, as NOTES.md defines them.
@@ -32,15 +32,13 @@ pub type Meter {
   pub readonly period: Period,
   pub readonly showings: ProofOnly<List<Showing>> = proof_only([]),
   frames: Int = 0,
-  first_shown_at: Int = 0,
-  last_shown_at: Int = 0,
-  last_delay: Int = 0,
-  worst_delay: Int = 0,
-  longest_gap: Int = 0,
-
-  // The delays of queued frames overlap, so these can be many times the length of the replay.
-  total_delay: i128 = 0,
-  total_change: i128 = 0,
+  first_shown_at: Ticks = 0,
+  last_shown_at: Ticks = 0,
+  last_delay: Ticks = 0,
+  worst_delay: Ticks = 0,
+  longest_gap: Ticks = 0,
+  total_delay: Ticks = 0,
+  total_change: Ticks = 0,
 }
   // Frames appear only at refreshes, and a refresh shows one new frame at most.
   claim every showing in @showings { showing.at % @period == 0 }
@@ -56,7 +54,7 @@ pub type Meter {
 
 pub fn Meter.new(period: Period) -> Meter { Meter { period } }
 
-pub fn Meter.record(edit self, frame: Frame, shown_at: Int) {
+pub fn Meter.record(edit self, frame: Frame, shown_at: Ticks) {
   proved require 0 <= frame.began_at < shown_at and shown_at % @period == 0
   proved require every earlier in @showings { earlier.at < shown_at }
 
@@ -97,14 +95,14 @@ pub fn Meter.reading(self) -> Reading? {
   proof count_skipped(@showings.map(showing => showing.at / @period))
   proof periods_between(@first_shown_at, @last_shown_at, @period)
 
-  refreshes = (@last_shown_at - @first_shown_at) / @period + 1
+  refreshes = Int((@last_shown_at - @first_shown_at) / @period) + 1
   Reading {
-    mean_delay: Int(@total_delay / @frames),
+    mean_delay: @total_delay / @frames,
     worst_delay: @worst_delay,
     refreshes,
     repeats: refreshes - @frames,
     longest_hold: max(@longest_gap, @period),  // The last frame is held for one refresh.
-    judder: if @frames == 1 { 0 } else { Int(@total_change / (@frames - 1)) },
+    judder: if @frames == 1 { 0 } else { @total_change / (@frames - 1) },
   }
 }
 

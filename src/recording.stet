@@ -1,6 +1,6 @@
 // A recording has one drawing time on each line, in milliseconds. Blank lines are skipped, and so
 // is anything after a #.
-import ./units { DrawTime, max_draw_time, millisecond }
+import ./units { RecordedTime, max_recorded_time, millisecond }
 
 pub table BadLine | message: LogLine {
   not_a_number    | "expected one drawing time in milliseconds, such as 4.25"
@@ -9,7 +9,7 @@ pub table BadLine | message: LogLine {
 }
 
 // Returns the line's time to the nearest nanosecond, or none if it's blank or only a comment.
-pub fn parse_line(line: [u8]) -> DrawTime? {
+pub fn parse_line(line: [u8]) -> RecordedTime? {
   (before, comment) = line.cut('#')
 
   // If lines end with CR alone, a comment would hide all the frames after it.
@@ -21,6 +21,6 @@ pub fn parse_line(line: [u8]) -> DrawTime? {
   ms = number.to_float() else fail BadLine.not_a_number
   if ms < 0.0 { fail BadLine.out_of_range }
   nanoseconds =
-    (ms * F64(millisecond)).round().to_int(0, max_draw_time) else fail BadLine.out_of_range
+    (ms * F64(millisecond)).round().to_int(0, max_recorded_time) else fail BadLine.out_of_range
   nanoseconds
 }

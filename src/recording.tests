@@ -4,7 +4,7 @@ test "a line holds milliseconds" {
   expect parse_line("16.666666666666668") == 16_666_667
   expect parse_line("5e-2") == 50_000
   expect parse_line("0") == 0
-  expect parse_line("3600000") == max_draw_time
+  expect parse_line("3600000") == max_recorded_time
 }
 
 test "blank lines and comments hold no frame" {
@@ -23,7 +23,7 @@ test "a comment can't hide the lines after it" {
   expect parse_line("4 # nothing follows\r") == 4_000_000
 }
 
-test "every time reads back exactly" (time: DrawTime) {
+test "every time reads back exactly" (time: RecordedTime) {
   expect parse_line("{time / 1_000_000}.{(time % 1_000_000).zero_pad(6)}") == time
 }
 

@@ -1,5 +1,5 @@
 // Plays drawing times through one arrangement of buffers, against a display that refreshes at every
-// multiple of its period. Times are in nanoseconds.
+// multiple of its period.
 //
 // The pen is read as a frame begins, and one frame is drawn at a time. Events at the same instant
 // happen in this order: a frame finishes, the display refreshes, and the next frame begins.
@@ -8,10 +8,10 @@ import ./late_start { OpenRefreshes }
 import ./meter { Meter, Reading, Showing, measures }
 import ./swap_chain { BufferCount, Keeps, SwapChain, blank }
 import ./timeline { Drawing, Pipeline, finish_of, first_chance, is_due_at, refresh_from, was_drawn }
-import ./units { DrawTime, Period, periods_between, second }
+import ./units { DrawTime, Period, Ticks, periods_between, round_up, second }
 
-// A 64-bit count of nanoseconds ends at 292 years.
-const max_clock = 100 * 365 * 24 * 3600 * second
+// This is 100 years at the highest rate, and longer at any other.
+const max_clock = i128(100 * 365 * 24 * 3600 * second) * units.max_ticks_per_nanosecond
 
 pub table Arrangement | title: Str                  | keeps: Keeps | starts_late: Bool {
   double              | "double buffer"             | :every_frame | false
@@ -43,8 +43,8 @@ pub type Replay {
   period: Period,
   chain: SwapChain,
   meter: Meter,
-  now: Int = 0,  // When the last frame was finished.
-  next_refresh: Int,
+  now: Ticks = 0,  // When the last frame was finished.
+  next_refresh: Ticks,
   pub readonly drawings: ProofOnly<List<Drawing>> = proof_only([]),
 }
   // The rules about time.
@@ -124,7 +124,7 @@ pub spec fn Replay.is_between_frames(self) -> Bool {
 // The times that its frames took, in order.
 pub spec fn Replay.times(self) -> [DrawTime] { @drawings.map(drawing => drawing.time) }
 
-// Whether the replay should stop, well before its clock could overflow.
+// Whether the replay should stop, well before its count of refreshes could overflow.
 pub fn Replay.is_out_of_time(self) -> Bool { @now > max_clock }
 
 spec fn Replay.should_begin_at(self, begin: Int, prediction: Prediction?) -> Bool {
@@ -164,7 +164,7 @@ pub fn Replay.draw(edit self, prediction: Prediction?, time: DrawTime) {
   @finish_frame()
 }
 
-fn Replay.begin_frame(edit self, begin: Int, time: DrawTime) {
+fn Replay.begin_frame(edit self, begin: Ticks, time: DrawTime) {
   proved require @chain.drawing is none and @chain.free.size > 0
   proved require begin >= 0 and @next_refresh - @period <= begin < @next_refresh
 
@@ -202,7 +202,7 @@ fn Replay.finish_frame(edit self) {
 }
 
 // When the next frame will begin. This isn't told how long the frame will really take.
-fn Replay.begin_time(self, prediction: Prediction?) -> Int {
+fn Replay.begin_time(self, prediction: Prediction?) -> Ticks {
   proved require @is_between_frames()
 
   claim @should_begin_at(result, prediction)
@@ -225,7 +225,7 @@ fn Replay.begin_time(self, prediction: Prediction?) -> Int {
 }
 
 // Runs every refresh up to and including `time`. A long stall takes no longer than a short one.
-fn Replay.refresh_through(edit self, time: Int) {
+fn Replay.refresh_through(edit self, time: Ticks) {
   proved require @chain.drawing is none or time < @now
 
   claim @frames() == old @frames() and @chain.drawing == old @chain.drawing
@@ -249,7 +249,7 @@ fn Replay.refresh_through(edit self, time: Int) {
     }
 
     if @chain.waiting.is_empty() {
-      @next_refresh = (time + 1).round_up(@period)
+      @next_refresh = round_up(time + 1, @period)
       return
     }
 
@@ -301,8 +301,8 @@ proof fn open_refreshes_agree(earlier: [Drawing], pipeline: Pipeline, open: Open
   require pipeline.keeps is :every_frame, open.period == pipeline.period
   require open.first == (earlier.last()?.due else 0) + open.period, open.first % open.period == 0
 
-  claim every begin: Int {
-    every time: Int {
+  claim every begin: Ticks {
+    every time: Ticks {
       begin < 0
         or first_chance(earlier, pipeline, begin, time)
           == late_start.shown_at(open, begin + max(time, 1))

@@ -4,7 +4,7 @@ import ./comparison { Results }
 import ./display { Display }
 import ./recommend { Limit, meets, repeated_share }
 import ./replay { Outcome }
-import ./units { ms_text }
+import ./units { Ticks, ms_text, ticks_per_refresh }
 
 const legend = """
   delay     from reading the pen to showing the frame: the mean, and then the worst
@@ -16,11 +16,11 @@ const legend = """
 pub fn text(results: Results, display: Display, limit: Limit, best: Outcome?) -> Text {
   parts = [
     heading(results, display),
-    smoothness_table(results.outcomes, limit),
+    smoothness_table(results.outcomes, display, limit),
     frames_table(results.outcomes, display),
     "{legend}\n",
     if best is some(chosen) {
-      recommendation(chosen, limit)
+      recommendation(chosen, display, limit)
     } else {
       nearest_miss(results.outcomes, limit)
     },
@@ -32,20 +32,20 @@ pub fn text(results: Results, display: Display, limit: Limit, best: Outcome?) ->
 fn heading(results: Results, display: Display) -> Text {
   frames = results.frames.with_noun("frame", "frames")
   hz = display.hz.text().without_trailing_zeros()
-  "Recording: {frames}, drawn in {ms_text(results.mean_draw_time)} on average\n"
-    + "Display: {hz} Hz (a refresh every {ms_text(display.period())}), "
+  "Recording: {frames}, drawn in {time_text(results.mean_draw_time, display)} on average\n"
+    + "Display: {hz} Hz (a refresh every {time_text(ticks_per_refresh, display)}), "
     + "{display.width}x{display.height}, {display.pixel_bytes.with_noun("byte", "bytes")} a pixel\n"
 }
 
-fn smoothness_table(outcomes: [Outcome], limit: Limit) -> Text {
+fn smoothness_table(outcomes: [Outcome], display: Display, limit: Limit) -> Text {
   header: List<Text> = ["arrangement", "delay", "worst", "freeze", "judder", "repeated", "limit"]
   format(header, outcomes, outcome => {
     seen = outcome.seen
     [
-      ms_text(seen.mean_delay),
-      ms_text(seen.worst_delay),
-      ms_text(seen.longest_hold),
-      ms_text(seen.judder),
+      time_text(seen.mean_delay, display),
+      time_text(seen.worst_delay, display),
+      time_text(seen.longest_hold, display),
+      time_text(seen.judder, display),
       "{seen.repeats} ({repeated_share(seen)}%)",
       if meets(seen, limit) { "met" } else { "missed" },
     ]
@@ -66,9 +66,9 @@ fn frames_table(outcomes: [Outcome], display: Display) -> Text {
   )
 }
 
-fn recommendation(chosen: Outcome, limit: Limit) -> Text {
+fn recommendation(chosen: Outcome, display: Display, limit: Limit) -> Text {
   "Recommended: {chosen.arrangement.title}\n"
-    + "Its delay of {ms_text(chosen.seen.mean_delay)} is the lowest "
+    + "Its delay of {time_text(chosen.seen.mean_delay, display)} is the lowest "
     + "with at most {limit}% of refreshes repeated.\n"
 }
 
@@ -87,5 +87,7 @@ fn format(take header: List<Text>, outcomes: [Outcome], cells: fn(Outcome) -> Li
 
   unicode.format_table(rows, alignments)
 }
+
+fn time_text(time: Ticks, display: Display) -> Text { ms_text(display.nanoseconds(time)) }
 
 fn mebibytes_text(bytes: Int) -> Text { "{(F64(bytes) / 1_048_576.0).to_fixed(1)} MiB" }

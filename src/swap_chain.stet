@@ -1,6 +1,7 @@
 // The buffers between the program that draws and the display. A buffer goes from free, to being
 // drawn into, to waiting, to the screen, and is free again when a later frame replaces it. This
 // module knows nothing of when those things happen.
+import ./units { Ticks }
 
 pub const max_buffers = 16
 
@@ -13,7 +14,7 @@ pub type Keeps = every_frame | newest
 pub data Frame {
   number: Int,  // Frames are numbered from 1, in the order that they're begun.
   buffer: Buffer,
-  began_at: Int,
+  began_at: Ticks,
 }
 
 // What's on screen before any frame has appeared.
@@ -74,7 +75,7 @@ pub fn SwapChain.new(buffer_count: BufferCount, keeps: Keeps) -> SwapChain {
 // The frames that were begun and may yet be shown.
 pub fn SwapChain.pending(self) -> Int { @waiting.size + Int(@drawing is not none) }
 
-pub fn SwapChain.begin_frame(edit self, now: Int) {
+pub fn SwapChain.begin_frame(edit self, now: Ticks) {
   proved require @drawing is none, not @free.is_empty()
 
   claim @begun == old @begun + 1

@@ -14,6 +14,10 @@ expect_line 'double buffer 10.01 ms 20.00 ms 20.00 ms 0.02 ms 10000 (0.10%) miss
 expect_line 'queue 9999999 0 1 3 23.7 MiB'
 expect_line 'Recommended: queue'
 
+# Every fifth frame ends exactly on a refresh, and still does after an hour.
+awk 'BEGIN { for (i = 0; i < 720000; i++) print 5 }' | "$PROGRAM" --hz 120 > out
+expect_line 'mailbox 6.67 ms 8.33 ms 8.33 ms 2.22 ms 0 (0.00%) met'
+
 # The longest replay that's allowed, with every option at its largest.
 largest='--hz 10000 --queue 16 --history 1000000 --margin 1000 --limit 100
   --width 1000000 --height 1000000 --pixel-bytes 1024'
