@@ -77,7 +77,8 @@ The pen is read as a frame begins. The delay leaves out the tablet's and the pan
   that meets it has a lower mean delay. There's one whenever any arrangement meets the limit.
   Otherwise, the smoothest arrangement's share is the lowest limit that would be met.
 - **No partial report.** A report is only written once the input has been read to its end with no
-  line refused, and each time that was parsed has been replayed once.
+  line refused. It covers as many frames as there were times parsed, and each frame was replayed
+  with the time that had just been parsed. Only that report or the help goes to standard output.
 
 src/timeline.stet defines the rules about time, and `measures` in src/meter.stet the measurements.
 

@@ -42,7 +42,11 @@ claim before io.write_stdout(_) {
     and Comparison.add never failed
 }
 
-// Each time that's read is replayed as it is, and none is skipped or replayed twice.
+// What's written is that report, and nothing else but the help reaches standard output.
+claim before io.write_stdout(written) { last report.text returned text and text.bytes == written }
+claim never uses Console except [io.write_stdout, cli.read, cli.report]
+
+// A frame is replayed with the time that was just read, and the report covers as many as were read.
 claim before Comparison.add(_, time) {
   last recording.parse_line returned parsed
     and last Display.ticks(_, nanoseconds) returned ticks
@@ -51,6 +55,7 @@ claim before Comparison.add(_, time) {
 }
 
 claim before io.write_stdout(_) { Comparison.add.calls.size == times_read() }
+claim before report.text(results, _, _, _) { results.frames == times_read() }
 
 // The report is given those results, and the best of all their outcomes for the limit that it
 // states.
