@@ -60,7 +60,7 @@ The pen is read as a frame begins. The delay leaves out the tablet's and the pan
   waiting frame, or between the refresh that puts it on screen and the one that takes it off.
 - **When frames appear.** They appear in order, only at refreshes, one at most at each, and no
   earlier than their start plus their drawing time. A frame that appears does so at the first
-  refresh that could show it.
+  refresh that could show it. Once that refresh has come, it has shown the frame or a newer one.
 - **When frames begin.** Without a late start, a frame begins as soon as the one before it is
   finished and a buffer is free.
 - **Late starts.** A prediction runs from the fastest to the slowest of the latest frames that were

@@ -51,6 +51,7 @@ pub type Replay {
   claim timeline.only_finished_frames_appear(@drawings, @meter.showings)
   claim timeline.screen_is_never_drawn_into(@drawings, @meter.showings)
   claim every showing in @meter.showings { is_due_at(showing.at, showing.frame, @drawings) }
+  claim timeline.none_is_lost_before(@next_refresh, @drawings, @meter.showings)
 
   // The frames that are measured are the ones that the chain put on screen and counted as shown.
   claim @meter.showings.map(showing => showing.frame) == @chain.appeared
@@ -75,6 +76,13 @@ pub type Replay {
   claim if @chain.drawing is some(frame) { was_drawn(frame, @drawings) }
   claim every at, drawing in @drawings {
     finish_of(drawing) <= @next_refresh or @chain.drawing?.number == at + 1
+  }
+
+  // A frame that's gone before its refresh has left that refresh to one that's waiting.
+  claim every at, drawing in @drawings {
+    if at < @chain.shown + @chain.discarded and drawing.due >= @next_refresh {
+      drawing.due == @next_refresh and @chain.waiting.size > 0
+    }
   }
 
   // A frame that has left a queue has had its refresh.
@@ -249,10 +257,28 @@ fn Replay.refresh_through(edit self, time: Ticks) {
     }
 
     if @chain.waiting.is_empty() {
+      // No frame is due at a refresh that's skipped.
+      spec skipped_from = @next_refresh
       @next_refresh = round_up(time + 1, @period)
+      spec finished = refresh_from(max(@now, (@chain.drawing else blank).began_at + 1), @period)
+      proof periods_between(finished, @next_refresh, @period)
+      prove every at, drawing in @drawings {
+        drawing.due < skipped_from or (at + 1 == @chain.begun and drawing.due >= @next_refresh)
+      }
+
       return
     }
 
+    spec next = Showing { frame: @chain.waiting[0], at: @next_refresh }
+    prove every at, drawing in @drawings {
+      at < next.frame.number or drawing.due >= @next_refresh + @period
+    } by {
+      prove if next.frame.number <= at < next.frame.number - 1 + @chain.waiting.size {
+        @chain.waiting[at + 1 - next.frame.number].number == at + 1
+      }
+    }
+
+    proof timeline.showing_loses_none(@drawings, @meter.showings, next, @next_refresh + @period)
     @chain.flip()
     @meter.record(@chain.on_screen, @next_refresh)
     @next_refresh += @period
@@ -271,6 +297,7 @@ pub spec fn describes(outcome: Outcome, replay: Replay) -> Bool {
   outcome.arrangement == replay.arrangement
     and outcome.shown == showings.size
     and outcome.discarded == replay.chain.discarded
+    and timeline.none_is_lost_before(replay.next_refresh + 1, replay.drawings, showings)
     and measures(outcome.seen, showings, replay.period)
 }
 

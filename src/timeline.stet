@@ -81,6 +81,15 @@ pub spec fn only_finished_frames_appear(drawings: [Drawing], showings: [Showing]
   }
 }
 
+// A frame is only passed over for a newer one. So a refresh never repeats a picture when it could
+// have shown a finished frame.
+pub spec fn none_is_lost_before(end: Int, drawings: [Drawing], showings: [Showing]) -> Bool {
+  every at, drawing in drawings {
+    drawing.due >= end
+      or any showing in showings { showing.at == drawing.due and showing.frame.number > at }
+  }
+}
+
 // Any drawing into a buffer ends by the refresh that puts that buffer on screen, or else begins no
 // earlier than the refresh that takes it off. The blank frame is on screen from the start.
 pub spec fn screen_is_never_drawn_into(drawings: [Drawing], showings: [Showing]) -> Bool {
@@ -106,4 +115,14 @@ pub proof fn safe_to_begin(drawings: [Drawing], showings: [Showing], next: Drawi
   require next.frame.buffer != (showings.last()?.frame else blank).buffer
 
   claim screen_is_never_drawn_into(drawings + [next], showings)
+}
+
+// A showing answers for all the frames that were due at it, if it has the newest of them.
+pub proof fn showing_loses_none(drawings: [Drawing], showings: [Showing], next: Showing, end: Int) {
+  require none_is_lost_before(next.at, drawings, showings)
+  require every at, drawing in drawings {
+    if at < next.frame.number { drawing.due <= next.at } else { drawing.due >= end }
+  }
+
+  claim none_is_lost_before(end, drawings, showings + [next])
 }
