@@ -301,8 +301,8 @@ pub spec fn describes(outcome: Outcome, replay: Replay) -> Bool {
     and measures(outcome.seen, showings, replay.period)
 }
 
-// Ends the replay at the first refresh that could show the last frame. Returns none if no frame was
-// drawn.
+// Ends the replay at the first refresh once the last frame is finished. Returns none if no frame
+// was drawn.
 pub fn Replay.finish(take self) -> Outcome? {
   proved require @is_between_frames()
 

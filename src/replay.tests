@@ -81,7 +81,14 @@ test "a late start spends the slack that a second hitch would have needed" {
   expect play(:late_queue, times).seen.repeats == 1
 }
 
-test "steady drawing is never worse for starting late" (time: u8, frames: u8) {
+test "a late queue repeats more if drawing is steadily slower than the display" {
+  // A plain queue shows ten of these in 11 refreshes, and a late one shows two in three.
+  times = List.filled(100, 11)
+  expect play(:queue, times).seen.repeats == 9
+  expect play(:late_queue, times).seen.repeats == 49
+}
+
+test "with two buffers, steady drawing is never worse for starting late" (time: u8, frames: u8) {
   times = List.filled(Int(frames) + 1, Int(time))
   late = play(:late_double, times).seen
   early = play(:double, times).seen
