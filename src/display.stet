@@ -1,6 +1,6 @@
 // The screen and the viewport that a recording is replayed on.
 import ./swap_chain { BufferCount }
-import ./units { DrawTime, RecordedTime, Ticks, second, ticks_per_refresh }
+import ./units { DrawTime, PrintedMs, RecordedTime, Ticks, rounded_ms, second, ticks_per_refresh }
 
 pub type Thousandths = Decimal(3)
 
@@ -19,6 +19,9 @@ pub fn Display.ticks(self, nanoseconds: RecordedTime) -> DrawTime {
 
 // This rounds down, and is only for printing.
 pub fn Display.nanoseconds(self, ticks: Ticks) -> Int { Int(ticks / @hz.units) }
+
+// The figure that's printed for a time, which is also the one that a limit judges.
+pub fn Display.printed(self, time: Ticks) -> PrintedMs { rounded_ms(@nanoseconds(time)) }
 
 // The bytes that this many buffers take.
 pub fn Display.memory(self, buffers: BufferCount) -> Int {

@@ -4,7 +4,7 @@ import io
 import ./comparison { Comparison, TooLong }
 import ./display { Display, Hertz, PixelBytes, Pixels }
 import ./forecast { Forecast, History }
-import ./recommend { Limit }
+import ./recommend { Limit, Limits, TimeLimit }
 import ./recording
 import ./replay { Setup }
 import ./report
@@ -19,6 +19,8 @@ type Margin = Milliseconds where 0 <= it <= 1000
 data Options {
   file: cli.FileOrDash?,        // one drawing time on each line, in ms (default: standard input)
   limit: Limit = 2,             // the share of refreshes that may repeat a frame
+  max_freeze: TimeLimit?,       // the longest that a frame may stay on screen (off by default)
+  max_judder: TimeLimit?,       // the most that the delay may change, on average (off by default)
   hz: Hertz = 60,               // the display's refresh rate
   queue: QueueBuffers = 3,      // buffers in the longer queue, counting the one on screen
   history: History = 30,        // how many frames a late start's prediction looks back
@@ -29,7 +31,11 @@ data Options {
 }
 
 Options is cli.Cli {
-  file as "FILE", limit as "--limit PERCENT", margin as "--margin MS"
+  file as "FILE",
+  limit as "--limit PERCENT",
+  max_freeze as "--max-freeze MS",
+  max_judder as "--max-judder MS",
+  margin as "--margin MS"
 }
 
 type Refused { line_number: Int, reason: recording.BadLine }
@@ -57,13 +63,14 @@ claim before Comparison.add(_, time) {
 claim before io.write_stdout(_) { Comparison.add.calls.size == times_read() }
 claim before report.text(results, _, _, _) { results.frames == times_read() }
 
-// The report is given those results, and the best of all their outcomes for the limit that it
+// The report is given those results, and the best of all their outcomes for the limits that it
 // states.
-claim before report.text(results, _, limit, best) {
+claim before report.text(results, display, limits, best) {
   (last Comparison.finish returned finished and finished == results)
-    and last recommend.best(outcomes, asked) returned chosen
+    and last recommend.best(outcomes, asked, judged_on) returned chosen
     and outcomes == results.outcomes
-    and asked == limit
+    and asked == limits
+    and judged_on == display
     and chosen == best
 }
 
@@ -102,10 +109,11 @@ fn main() -> u8 {
   results =
     comparison.finish() else return io.report(2, "framequeue: the recording has no drawing times")
 
-  best = recommend.best(results.outcomes, options.limit)
-  io.write_stdout(report.text(results, display, options.limit, best)) catch e {
+  limits = Limits { freeze: options.max_freeze, judder: options.max_judder, share: options.limit }
+  best = recommend.best(results.outcomes, limits, display)
+  io.write_stdout(report.text(results, display, limits, best)) catch e {
     return io.report(3, "framequeue: the report was lost: {e}")
   }
 
-  if best is none { 1 } else { 0 }
+  if recommend.meets(best.seen, limits, display) { 0 } else { 1 }
 }

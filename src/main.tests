@@ -187,3 +187,135 @@ test "a report that can't be written is an error" with scenarios {
     expect process.wait_for_exit(1m) == 3
   })
 }
+
+test "a limit on judder rules out the mailbox" with scenarios {
+  expected = """
+    Recording: 16 frames, drawn in 3.94 ms on average
+    Display: 60 Hz (a refresh every 16.67 ms), 1920x1080, 4 bytes a pixel
+
+    arrangement                   delay     worst    freeze   judder   repeated   limit
+    double buffer              16.67 ms  16.67 ms  16.67 ms  0.00 ms  0 (0.00%)     met
+    queue                      32.02 ms  33.33 ms  16.67 ms  1.19 ms  0 (0.00%)     met
+    mailbox                     7.67 ms   9.67 ms  16.67 ms  1.78 ms  0 (0.00%)  missed
+    double buffer, late start  10.46 ms  21.67 ms  33.33 ms  2.80 ms  1 (5.89%)  missed
+    queue, late start          10.46 ms  21.67 ms  33.33 ms  2.80 ms  1 (5.89%)  missed
+
+    arrangement                shown  discarded  pending  buffers    memory
+    double buffer                 16          0        0        2  15.8 MiB
+    queue                         15          0        1        3  23.7 MiB
+    mailbox                        4         12        0        3  23.7 MiB
+    double buffer, late start     16          0        0        2  15.8 MiB
+    queue, late start             16          0        0        3  23.7 MiB
+
+    delay     from reading the pen to showing the frame: the mean, and then the worst
+    freeze    the longest that one frame stayed on screen
+    judder    the mean change in delay from one shown frame to the next
+    repeated  refreshes that showed no new frame
+
+    Recommended: double buffer
+    Its delay of 16.67 ms is the lowest with at most 2.00% of refreshes repeated and 1.50 ms of judder.
+    """
+
+  with_tool(() => {
+    options = "--max-judder 1.5"
+    expect run_command(options, input: "3\n4\n3\n9\n3\n4\n3\n5\n3\n4\n3\n4\n3\n5\n3\n4\n")
+      == CommandResult { stdout: "{expected}\n" }
+  })
+}
+
+test "two refreshes at 60 Hz meet a limit of 33.33 ms of freeze" with scenarios {
+  expected = """
+    Recording: 8 frames, drawn in 6.88 ms on average
+    Display: 60 Hz (a refresh every 16.67 ms), 1920x1080, 4 bytes a pixel
+
+    arrangement                   delay     worst    freeze   judder    repeated  limit
+    double buffer              18.75 ms  33.33 ms  33.33 ms  4.76 ms  1 (11.12%)    met
+    queue                      29.76 ms  33.33 ms  16.67 ms  3.89 ms   0 (0.00%)    met
+    mailbox                     9.44 ms  16.67 ms  33.33 ms  6.67 ms  1 (25.00%)    met
+    double buffer, late start  14.75 ms  22.67 ms  33.33 ms  4.76 ms  1 (11.12%)    met
+    queue, late start          16.71 ms  22.67 ms  33.33 ms  4.62 ms  1 (11.12%)    met
+
+    arrangement                shown  discarded  pending  buffers    memory
+    double buffer                  8          0        0        2  15.8 MiB
+    queue                          7          0        1        3  23.7 MiB
+    mailbox                        3          5        0        3  23.7 MiB
+    double buffer, late start      8          0        0        2  15.8 MiB
+    queue, late start              8          0        0        3  23.7 MiB
+
+    delay     from reading the pen to showing the frame: the mean, and then the worst
+    freeze    the longest that one frame stayed on screen
+    judder    the mean change in delay from one shown frame to the next
+    repeated  refreshes that showed no new frame
+
+    Recommended: mailbox
+    Its delay of 9.44 ms is the lowest with at most 25.00% of refreshes repeated and 33.33 ms of freeze and 10.00 ms of judder.
+    """
+
+  with_tool(() => {
+    options = "--limit 25 --max-freeze 33.33 --max-judder 10"
+    expect run_command(options, input: "5\n5\n5\n20\n5\n5\n5\n5\n")
+      == CommandResult { stdout: "{expected}\n" }
+  })
+}
+
+test "all three limits can be offered, freeze first" with scenarios {
+  expected = """
+    Recording: 8 frames, drawn in 9.13 ms on average
+    Display: 100 Hz (a refresh every 10.00 ms), 1920x1080, 4 bytes a pixel
+
+    arrangement                   delay     worst    freeze    judder    repeated   limit
+    double buffer              15.00 ms  50.00 ms  50.00 ms  11.43 ms  4 (33.34%)  missed
+    queue                      21.57 ms  50.00 ms  40.00 ms  13.33 ms  3 (30.00%)  missed
+    mailbox                    16.40 ms  48.00 ms  40.00 ms  22.75 ms  3 (37.50%)  missed
+    double buffer, late start  13.13 ms  45.00 ms  50.00 ms  11.43 ms  4 (33.34%)  missed
+    queue, late start          15.86 ms  45.00 ms  50.00 ms  15.00 ms  4 (36.37%)  missed
+
+    arrangement                shown  discarded  pending  buffers    memory
+    double buffer                  8          0        0        2  15.8 MiB
+    queue                          7          0        1        3  23.7 MiB
+    mailbox                        5          3        0        3  23.7 MiB
+    double buffer, late start      8          0        0        2  15.8 MiB
+    queue, late start              7          0        1        3  23.7 MiB
+
+    delay     from reading the pen to showing the frame: the mean, and then the worst
+    freeze    the longest that one frame stayed on screen
+    judder    the mean change in delay from one shown frame to the next
+    repeated  refreshes that showed no new frame
+
+    No arrangement has at most 2.00% of refreshes repeated and 20.00 ms of freeze and 0.50 ms of judder.
+    The smoothest needs --max-freeze 40.00 --max-judder 13.33 --limit 30.00: queue
+    """
+
+  with_tool(() => {
+    options = "--hz 100 --max-judder 0.5 --max-freeze 20"
+    expect run_command(options, input: "4\n4\n4\n45\n4\n4\n4\n4\n")
+      == CommandResult { exit_code: 1, stdout: "{expected}\n" }
+  })
+}
+
+test "a limit on freeze or judder is from 0 to 3600000, with two decimals" with scenarios {
+  option = each("--max-freeze", "--max-judder")
+  with_tool(() => {
+    expect run_command("in {option} 0").stdout.contains(" and 0.00 ms of ")
+    expect run_command("in {option} 3600000").stdout.contains(" and 3600000.00 ms of ")
+
+    out_of_range = refusal("{option} must be 0 to 3600000 (see --help)")
+    expect run_command("in {option} -0.01") == out_of_range
+    expect run_command("in {option} 3600000.01") == out_of_range
+    expect run_command("in {option} 0.125")
+      == refusal("{option} has to be a number with at most 2 decimal places (see --help)")
+  })
+}
+
+test "a limit that would be refused isn't offered" with scenarios {
+  with_tool(() => {
+    hours = "3600000\n".repeat(6)
+    at_most = run_command("--hz 60 --limit 100 --max-freeze 50", input: hours)
+    expect at_most.stdout.ends_with("needs --max-freeze 3600000.00: double buffer\n")
+
+    // An hour isn't a whole number of these refreshes.
+    beyond = run_command("--hz 59.999 --max-freeze 50", input: hours)
+    expect beyond.exit_code == 1
+    expect beyond.stdout.contains("The smoothest needs more than --max-freeze allows: ")
+  })
+}

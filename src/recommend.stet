@@ -1,60 +1,100 @@
-// Chooses an arrangement, given a limit on the share of refreshes that may repeat a frame.
+// Ranks outcomes, given limits on how smooth they have to be.
+import ./display { Display }
 import ./meter { Reading }
 import ./replay { Outcome }
+import ./units { PrintedMs, Ticks }
 
 pub type Percent = Decimal(2)
 pub type Limit = Percent where 0 <= it <= 100
 
-// The limit in the user's own terms, with no rounding.
-spec fn is_within(seen: Reading, limit: Limit) -> Bool {
+pub const max_time_limit: PrintedMs = 3_600_000
+pub type TimeLimit = PrintedMs where 0 <= it <= max_time_limit
+
+// A limit that's none isn't in force.
+pub data Limits { freeze: PrintedMs? = none, judder: PrintedMs? = none, share: Limit }
+
+// The limits in the user's own terms, with none of the code's rounding.
+spec fn is_within(seen: Reading, limits: Limits, display: Display) -> Bool {
+  time_is_within(seen.longest_hold, limits.freeze, display)
+    and time_is_within(seen.judder, limits.judder, display)
+    and share_is_within(seen, limits.share)
+}
+
+// A time is printed as more than its limit once it's 0.005 ms over.
+spec fn time_is_within(time: Ticks, limit: PrintedMs?, display: Display) -> Bool {
+  most = limit else return true
+  time < (most.units * 10_000 + 5000) * display.hz.units
+}
+
+spec fn share_is_within(seen: Reading, limit: Limit) -> Bool {
   seen.repeats * 100 * 100 <= limit.units * seen.refreshes
 }
 
 // This rounds up, so it's also the lowest limit that would be met.
 pub fn repeated_share(seen: Reading) -> Percent {
   claim 0 <= result <= 100
-  claim every limit: Limit { is_within(seen, limit) == (result <= limit) }
+  claim every limit: Limit { share_is_within(seen, limit) == (result <= limit) }
 
   Percent.units((seen.repeats * 10_000).ceil_div(seen.refreshes))
 }
 
-pub fn meets(seen: Reading, limit: Limit) -> Bool {
-  claim result == is_within(seen, limit)
+// The limits in force, each raised to the printed figure if that's greater.
+pub fn needs(seen: Reading, limits: Limits, display: Display) -> Limits {
+  claim is_within(seen, result, display)
 
-  repeated_share(seen) <= limit
+  Limits {
+    freeze: limits.freeze.map(limit => max(limit, display.printed(seen.longest_hold))),
+    judder: limits.judder.map(limit => max(limit, display.printed(seen.judder))),
+    share: max(limits.share, repeated_share(seen)),
+  }
 }
 
-// Of those with equal delay, this takes the one with the fewest buffers, and then the first.
-pub fn best(outcomes: [Outcome], limit: Limit) -> Outcome? {
-  claim (result is not none) == any outcome in outcomes { is_within(outcome.seen, limit) }
-  claim if result is some(chosen) { outcomes.has(chosen) and is_within(chosen.seen, limit) }
-  claim if result is some(chosen) {
-    every other in outcomes {
-      if is_within(other.seen, limit) { chosen.seen.mean_delay <= other.seen.mean_delay }
+pub fn meets(seen: Reading, limits: Limits, display: Display) -> Bool {
+  claim result == is_within(seen, limits, display)
+
+  needs(seen, limits, display) == limits
+}
+
+// The least of these is the best. They're compared a field at a time.
+data Rank {
+  freeze: PrintedMs,
+  judder: PrintedMs,
+  share: Percent,
+  mean_delay: Ticks,
+  buffers: Int,
+  arrangement: Int,
+}
+
+Rank is Ordered
+
+fn rank(outcome: Outcome, limits: Limits, display: Display) -> Rank {
+  // All outcomes tie on a limit that isn't in force.
+  needed = needs(outcome.seen, limits, display)
+  Rank {
+    freeze: needed.freeze else 0,
+    judder: needed.judder else 0,
+    share: needed.share,
+    mean_delay: outcome.seen.mean_delay,
+    buffers: outcome.buffers,
+    arrangement: Int(outcome.arrangement),
+  }
+}
+
+// This is the recommendation if it meets the limits, and otherwise it's the smoothest.
+pub fn best(outcomes: [Outcome], limits: Limits, display: Display) -> Outcome {
+  proved require not outcomes.is_empty()
+
+  claim outcomes.has(result)
+
+  // If anything meets the limits then this does, with a delay that's no greater.
+  claim every other in outcomes {
+    if is_within(other.seen, limits, display) {
+      is_within(result.seen, limits, display) and result.seen.mean_delay <= other.seen.mean_delay
     }
   }
 
   // Someone who allows no repeats is never sent to an arrangement that had one.
-  claim if limit == 0 and result is some(chosen) { chosen.seen.repeats == 0 }
+  claim if limits.share == 0 and meets(result.seen, limits, display) { result.seen.repeats == 0 }
 
-  outcomes
-    .filter(outcome => meets(outcome.seen, limit))
-    .min_by(outcome => (outcome.seen.mean_delay, outcome.buffers))
-}
-
-// The nearest miss, for when nothing meets the limit.
-pub fn smoothest(outcomes: [Outcome]) -> Outcome? {
-  claim (result is none) == outcomes.is_empty()
-  claim if result is some(nearest) { outcomes.has(nearest) }
-
-  // Its share is the limit to offer: that gets a recommendation, and no lower limit does.
-  claim if result is some(nearest) {
-    every limit: Limit {
-      (best(outcomes, limit) is not none) == (limit >= repeated_share(nearest.seen))
-    }
-  }
-
-  outcomes.min_by(
-    outcome => (repeated_share(outcome.seen), outcome.seen.mean_delay, outcome.buffers)
-  )
+  outcomes.min_by(outcome => rank(outcome, limits, display)) else panic("there are outcomes")
 }

@@ -1,5 +1,7 @@
 import ./replay { Arrangement }
 
+const screen = Display { hz: 60, width: 1920, height: 1080, pixel_bytes: 4 }
+
 fn outcome(
   arrangement: Arrangement,
   buffers: Int,
@@ -19,28 +21,56 @@ fn outcome(
   Outcome { arrangement, buffers, shown: refreshes - repeats, discarded: 0, pending: 0, seen }
 }
 
+fn Outcome.with_ms(self, freeze: Int, judder: Int) -> Outcome {
+  ms = screen.ticks(units.millisecond)
+  Outcome { ..self, seen: Reading { ..@seen, longest_hold: freeze * ms, judder: judder * ms } }
+}
+
+fn smoothest(outcomes: [Outcome], limits: Limits) -> Arrangement {
+  best(outcomes, limits, screen).arrangement
+}
+
+fn recommended(outcomes: [Outcome], share: Limit) -> Arrangement? {
+  chosen = best(outcomes, Limits { share }, screen)
+  if meets(chosen.seen, Limits { share }, screen) { chosen.arrangement } else { none }
+}
+
 test "a looser limit buys a lower delay" {
   outcomes = [outcome(:double, 2, 17, 3), outcome(:queue, 3, 33, 1), outcome(:mailbox, 3, 6, 5)]
-  expect best(outcomes, 0.99) is none
-  expect best(outcomes, 1)?.arrangement == :queue
-  expect best(outcomes, 4.99)?.arrangement == :double
-  expect best(outcomes, 5)?.arrangement == :mailbox
-  expect best([], 100) is none
-  expect smoothest(outcomes)?.arrangement == :queue
+  expect recommended(outcomes, 0.99) is none
+  expect recommended(outcomes, 1) == :queue
+  expect recommended(outcomes, 4.99) == :double
+  expect recommended(outcomes, 5) == :mailbox
+  expect smoothest(outcomes, Limits { share: 0.99 }) == :queue
 }
 
 test "a tie goes to less memory, and then to the first" {
   outcomes = [outcome(:mailbox, 3, 6, 0), outcome(:double, 2, 6, 1), outcome(:late_double, 2, 6, 0)]
-  expect best(outcomes, 1)?.arrangement == :double
+  expect recommended(outcomes, 1) == :double
+  expect recommended(outcomes.reversed(), 1) == :double
 }
 
 test "one repeat in a long recording isn't rounded away" {
   seen = outcome(:double, 2, 17, 1, refreshes: 1_000_000).seen
-  expect repeated_share(seen) == 0.01 and not meets(seen, 0)
+  expect repeated_share(seen) == 0.01 and not meets(seen, Limits { share: 0 }, screen)
 }
 
 test "of the equally smooth, the nearest miss is the one that its limit would recommend" {
   outcomes = [outcome(:double, 2, 9, 3), outcome(:queue, 3, 6, 3), outcome(:late_double, 2, 6, 3)]
-  expect smoothest(outcomes)?.arrangement == :late_double
-  expect best(outcomes, 3) == smoothest(outcomes)
+  expect smoothest(outcomes, Limits { share: 0 }) == :late_double
+  expect recommended(outcomes, 3) == :late_double
+}
+
+test "freeze ranks before judder and repeats, but only above a limit that's in force" {
+  outcomes = [
+    outcome(:double, 2, 9, 3).with_ms(freeze: 20, judder: 9),
+    outcome(:queue, 3, 9, 2).with_ms(freeze: 30, judder: 2),
+    outcome(:mailbox, 3, 9, 1).with_ms(freeze: 40, judder: 5),
+  ]
+
+  expect smoothest(outcomes, Limits { freeze: 10, judder: 1, share: 0 }) == :double
+  expect smoothest(outcomes, Limits { freeze: 40, judder: 1, share: 0 }) == :queue
+  expect smoothest(outcomes, Limits { judder: 1, share: 0 }) == :queue
+  expect smoothest(outcomes, Limits { freeze: 40, judder: 5, share: 0 }) == :mailbox
+  expect smoothest(outcomes, Limits { share: 0 }) == :mailbox
 }

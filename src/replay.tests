@@ -74,7 +74,7 @@ test "only a queue can begin early enough for a hitch that it expects" {
   expect play(:late_queue, times).seen.repeats == 0
 }
 
-// See the open question about rule 5 in NOTES.md.
+// Rule 5 in NOTES.md only covers the frame that waits.
 test "a late start spends the slack that a second hitch would have needed" {
   times = [15, 2, 2, 15, 15, 2]
   expect play(:queue, times).seen.repeats == 0

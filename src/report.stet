@@ -2,9 +2,9 @@
 import unicode { Align }
 import ./comparison { Results }
 import ./display { Display }
-import ./recommend { Limit, meets, repeated_share }
+import ./recommend { Limits, max_time_limit, meets, needs, repeated_share }
 import ./replay { Outcome }
-import ./units { Ticks, ms_text, ticks_per_refresh }
+import ./units { Ticks, ticks_per_refresh }
 
 const legend = """
   delay     from reading the pen to showing the frame: the mean, and then the worst
@@ -13,16 +13,16 @@ const legend = """
   repeated  refreshes that showed no new frame
   """
 
-pub fn text(results: Results, display: Display, limit: Limit, best: Outcome?) -> Text {
+pub fn text(results: Results, display: Display, limits: Limits, best: Outcome) -> Text {
   parts = [
     heading(results, display),
-    smoothness_table(results.outcomes, display, limit),
+    smoothness_table(results.outcomes, display, limits),
     frames_table(results.outcomes, display),
     "{legend}\n",
-    if best is some(chosen) {
-      recommendation(chosen, display, limit)
+    if meets(best.seen, limits, display) {
+      recommendation(best, display, limits)
     } else {
-      nearest_miss(results.outcomes, limit)
+      nearest_miss(best, display, limits)
     },
   ]
 
@@ -37,7 +37,7 @@ fn heading(results: Results, display: Display) -> Text {
     + "{display.width}x{display.height}, {display.pixel_bytes.with_noun("byte", "bytes")} a pixel\n"
 }
 
-fn smoothness_table(outcomes: [Outcome], display: Display, limit: Limit) -> Text {
+fn smoothness_table(outcomes: [Outcome], display: Display, limits: Limits) -> Text {
   header: List<Text> = ["arrangement", "delay", "worst", "freeze", "judder", "repeated", "limit"]
   format(header, outcomes, outcome => {
     seen = outcome.seen
@@ -47,7 +47,7 @@ fn smoothness_table(outcomes: [Outcome], display: Display, limit: Limit) -> Text
       time_text(seen.longest_hold, display),
       time_text(seen.judder, display),
       "{seen.repeats} ({repeated_share(seen)}%)",
-      if meets(seen, limit) { "met" } else { "missed" },
+      if meets(seen, limits, display) { "met" } else { "missed" },
     ]
   })
 }
@@ -66,17 +66,42 @@ fn frames_table(outcomes: [Outcome], display: Display) -> Text {
   )
 }
 
-fn recommendation(chosen: Outcome, display: Display, limit: Limit) -> Text {
+fn recommendation(chosen: Outcome, display: Display, limits: Limits) -> Text {
   "Recommended: {chosen.arrangement.title}\n"
     + "Its delay of {time_text(chosen.seen.mean_delay, display)} is the lowest "
-    + "with at most {limit}% of refreshes repeated.\n"
+    + "with {limits_text(limits)}.\n"
 }
 
-fn nearest_miss(outcomes: [Outcome], limit: Limit) -> Text {
-  smoothest = recommend.smoothest(outcomes) else panic("every arrangement has an outcome")
-  "No arrangement has at most {limit}% of refreshes repeated.\n"
-    + "The smoothest needs --limit {repeated_share(smoothest.seen)}: "
+fn nearest_miss(smoothest: Outcome, display: Display, limits: Limits) -> Text {
+  "No arrangement has {limits_text(limits)}.\n"
+    + "The smoothest needs {offer(limits, needs(smoothest.seen, limits, display))}: "
     + "{smoothest.arrangement.title}\n"
+}
+
+fn limits_text(limits: Limits) -> Text {
+  var words = "at most {limits.share}% of refreshes repeated"
+  if limits.freeze is some(freeze) { words += " and {freeze} ms of freeze" }
+  if limits.judder is some(judder) { words += " and {judder} ms of judder" }
+
+  words
+}
+
+// The options that have to be raised. None is offered if one of them would be refused.
+fn offer(given: Limits, needed: Limits) -> Text {
+  var options = List<Text>()
+  if needed.freeze != given.freeze and needed.freeze is some(freeze) {
+    if freeze > max_time_limit { return "more than --max-freeze allows" }
+    options.push("--max-freeze {freeze}")
+  }
+
+  if needed.judder != given.judder and needed.judder is some(judder) {
+    if judder > max_time_limit { return "more than --max-judder allows" }
+    options.push("--max-judder {judder}")
+  }
+
+  if needed.share != given.share { options.push("--limit {needed.share}") }
+
+  options.join(" ")
 }
 
 // Lays out a row for each outcome, which begins with its arrangement's title.
@@ -88,6 +113,6 @@ fn format(take header: List<Text>, outcomes: [Outcome], cells: fn(Outcome) -> Li
   unicode.format_table(rows, alignments)
 }
 
-fn time_text(time: Ticks, display: Display) -> Text { ms_text(display.nanoseconds(time)) }
+fn time_text(time: Ticks, display: Display) -> Text { "{display.printed(time)} ms" }
 
 fn mebibytes_text(bytes: Int) -> Text { "{(F64(bytes) / 1_048_576.0).to_fixed(1)} MiB" }

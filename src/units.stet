@@ -15,6 +15,8 @@ pub const max_draw_time = i128(max_recorded_time) * max_ticks_per_nanosecond
 pub type Milliseconds = Decimal(6)                              // Its `units` are nanoseconds.
 pub type RecordedTime = Int where 0 <= it <= max_recorded_time  // In nanoseconds.
 
+pub type PrintedMs = Decimal(2)  // Milliseconds, as a report gives them.
+
 pub type Ticks = i128
 pub type DrawTime = Ticks where 0 <= it <= max_draw_time
 pub type Period = Int where 1 <= it <= ticks_per_refresh  // The time from one refresh to the next.
@@ -35,15 +37,14 @@ pub proof fn periods_between(from: Int, to: Int, period: Period) {
   claim if from < to { from / period < to / period and from + period <= to }
 }
 
-// Writes nanoseconds as milliseconds, to the nearest hundredth.
-pub fn ms_text(nanoseconds: Int) -> Text {
+// Rounds nanoseconds to the nearest hundredth of a millisecond.
+pub fn rounded_ms(nanoseconds: Int) -> PrintedMs {
   require nanoseconds >= 0
 
-  hundredths = (nanoseconds + 5000) / 10_000
-  "{hundredths / 100}.{(hundredths % 100).zero_pad(2)} ms"
+  PrintedMs.units((nanoseconds + 5000) / 10_000)
 }
 
-expect ms_text(0) == "0.00 ms"
-expect ms_text(16_666_667) == "16.67 ms"
-expect ms_text(1_004_999) == "1.00 ms"
-expect ms_text(9_995_000) == "10.00 ms"
+expect rounded_ms(0).text() == "0.00"
+expect rounded_ms(16_666_667).text() == "16.67"
+expect rounded_ms(1_004_999).text() == "1.00"
+expect rounded_ms(9_995_000).text() == "10.00"
