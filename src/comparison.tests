@@ -1,6 +1,8 @@
+import ./forecast { LateStart }
 import ./meter { Reading }
 import ./model
 import ./swap_chain { BufferCount }
+import ./trial { Arrangement }
 
 // Small numbers make ties common.
 type ShortTime = Int where 0 <= it <= 25
@@ -15,32 +17,37 @@ test "every arrangement matches the model" (
   margin: ShortTime,
 ) {
   times: List<Int> = [Int(first)] + rest.map(time => Int(time))
-  expect_model(times, Setup { period, queue_buffers }, model.Late { history, margin })
+  expect_model(times, period, queue_buffers, model.Late { history, margin })
 }
 
 test "every short recording of a few times matches the model" {
   for recording in 0..5.pow(4) {
     times = List.filled_by(4, at => [0, 1, 3, 4, 7][recording / 5.pow(at) % 5])
-    expect_model(times, Setup { period: 3, queue_buffers: 3 }, model.Late { history: 2, margin: 0 })
+    expect_model(times, 3, 3, model.Late { history: 2, margin: 0 })
   }
 }
 
 test "a recording that would overflow the clock is refused" {
   set_time_limit(120s)
   hour = i128(3600 * 10_000) * units.ticks_per_refresh  // At 10,000 Hz.
-  setup = Setup { period: units.ticks_per_refresh, queue_buffers: 3 }
-  var comparison = Comparison(setup, Forecast(1, 0))
+  trials = five_trials(3, LateStart { history: 1, margin: 0 })
+  var comparison = Comparison(trials, units.ticks_per_refresh)
   for _ in 0..=100 * 365 * 24 { comparison.add(hour) }
   expect comparison.add(1) fails TooLong {}
   expect comparison.replays.all(replay => replay.frames() == 876_001)
 }
 
-fn expect_model(times: [Int], setup: Setup, late: model.Late) {
-  var comparison = Comparison(setup, Forecast(late.history, late.margin))
+fn five_trials(queue: BufferCount, late: LateStart) -> List<Trial> {
+  Arrangement.all.map(arrangement => Trial(arrangement, queue, late))
+}
+
+fn expect_model(times: [Int], period: Period, queue_buffers: BufferCount, late: model.Late) {
+  trials = five_trials(queue_buffers, LateStart { history: late.history, margin: late.margin })
+  var comparison = Comparison(trials, period)
   for time in times { comparison.add(time) }
 
-  two = model.Rules { period: setup.period, buffers: 2 }
-  queue = model.Rules { ..two, buffers: setup.queue_buffers }
+  two = model.Rules { period, buffers: 2 }
+  queue = model.Rules { ..two, buffers: queue_buffers }
   expect comparison.finish() == Results {
     frames: times.size,
     mean_draw_time: times.sum() / times.size,
@@ -61,9 +68,9 @@ fn modeled(arrangement: Arrangement, times: [Int], rules: model.Rules) -> Outcom
   changes = List.filled_by(delays.size - 1, at => (delays[at + 1] - delays[at]).abs())
   is_repeat = List.filled_by(pictures.size - 1, at => pictures[at + 1] == pictures[at])
   holds = pictures.map(frame => pictures.count(each => each == frame) * rules.period)
+  late = rules.late.map(each => LateStart { history: each.history, margin: each.margin })
   Outcome {
-    arrangement,
-    buffers: rules.buffers,
+    trial: Trial { arrangement, buffers: rules.buffers, late },
     shown: delays.size,
     discarded: run.discarded.size,
     pending: run.waiting.size,

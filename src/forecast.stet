@@ -2,15 +2,19 @@
 // slower than the slowest plus a margin.
 import ./units { DrawTime, Ticks, max_draw_time }
 
-pub type History = Int where 1 <= it <= 1_000_000  // How many frames a prediction looks back.
+const max_history = 1_000_000
 
+pub type History = Int where 1 <= it <= max_history  // How many frames a prediction looks back.
+
+pub data LateStart { history: History, margin: DrawTime }
 pub data Prediction { fastest: Ticks, slowest: Ticks }
 
-// Whether this is the prediction that should follow these times, given the history and the margin.
-pub spec fn Forecast.should_predict(self, prediction: Prediction?, times: [DrawTime]) -> Bool {
+// Whether this is the prediction that should follow these times. There's none without a late start.
+pub spec fn should_predict(prediction: Prediction?, times: [DrawTime], late: LateStart?) -> Bool {
+  settings = late else return prediction is none
   predicted = prediction else return times.size == 0
-  oldest = max(times.size - @slots.size, 0)
-  spans(predicted.fastest, predicted.slowest - @margin, times, oldest, times.size)
+  oldest = max(times.size - settings.history, 0)
+  spans(predicted.fastest, predicted.slowest - settings.margin, times, oldest, times.size)
 }
 
 // Whether these are the least and the greatest of the times from `from` up to `to`.
@@ -41,7 +45,6 @@ spec fn span_of(times: [DrawTime], from: Int, to: Int) -> Span {
 // previous block and the start of this one. That makes a frame's cost independent of the history
 // (van Herk's sliding maximum).
 pub type Forecast {
-  margin: DrawTime,
   pub readonly recorded: ProofOnly<List<DrawTime>> = proof_only([]),
 
   // Below `filled`, a slot has one frame of this block. From there on, a slot covers the previous
@@ -49,7 +52,7 @@ pub type Forecast {
   slots: List<Span>,
   filled: Size = 0,
   this_block: Span = no_frames,
-} where filled < slots.size
+} where filled < slots.size <= max_history
   claim @filled <= @recorded.size
   claim @this_block == span_of(@recorded, @recorded.size - @filled, @recorded.size)
   claim every at, slot in @slots {
@@ -61,15 +64,17 @@ pub type Forecast {
     }
   }
 
-pub fn Forecast.new(history: History, margin: DrawTime) -> Forecast {
-  claim result.recorded.size == 0 and result.slots.size == history and result.margin == margin
+pub fn Forecast.new(history: History) -> Forecast {
+  claim result.recorded.size == 0 and result.history() == history
 
-  Forecast { margin, slots: List.filled(history, no_frames) }
+  Forecast { slots: List.filled(history, no_frames) }
 }
 
+pub fn Forecast.history(self) -> History { @slots.size }
+
 // Returns none until a frame has been recorded.
-pub fn Forecast.prediction(self) -> Prediction? {
-  claim @should_predict(result, @recorded)
+pub fn Forecast.prediction(self, margin: DrawTime) -> Prediction? {
+  claim should_predict(result, @recorded, LateStart { history: @history(), margin })
 
   spec oldest = @recorded.size - @slots.size
   proof span_splits(@recorded, oldest, @recorded.size - @filled, @recorded.size)
@@ -78,12 +83,12 @@ pub fn Forecast.prediction(self) -> Prediction? {
   latest = @this_block.joined(@slots[@filled])
   if latest == no_frames { return none }
 
-  Prediction { fastest: latest.fastest, slowest: latest.slowest + @margin }
+  Prediction { fastest: latest.fastest, slowest: latest.slowest + margin }
 }
 
 pub fn Forecast.record(edit self, time: DrawTime) {
   claim @recorded == old @recorded + [time]
-  claim @slots.size == old @slots.size and @margin == old @margin
+  claim @history() == old @history()
 
   spec start = @recorded.size - @filled
   @recorded = proof_only(@recorded + [time])

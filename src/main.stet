@@ -3,12 +3,12 @@ import cli
 import io
 import ./comparison { Comparison, TooLong }
 import ./display { Display, Hertz, PixelBytes, Pixels }
-import ./forecast { Forecast, History }
+import ./forecast { History, LateStart }
 import ./recommend { Limit, Limits, TimeLimit }
 import ./recording
-import ./replay { Setup }
 import ./report
 import ./swap_chain { max_buffers }
+import ./trial { Arrangement, Trial }
 import ./units { Milliseconds, RecordedTime, ticks_per_refresh }
 
 type QueueBuffers = Int where 3 <= it <= max_buffers
@@ -96,8 +96,9 @@ fn main() -> u8 {
     pixel_bytes: options.pixel_bytes,
   }
 
-  setup = Setup { period: ticks_per_refresh, queue_buffers: options.queue }
-  var comparison = Comparison(setup, Forecast(options.history, display.ticks(options.margin.units)))
+  late = LateStart { history: options.history, margin: display.ticks(options.margin.units) }
+  trials = Arrangement.all.map(arrangement => Trial(arrangement, options.queue, late))
+  var comparison = Comparison(trials, ticks_per_refresh)
   each_draw_time(options.file, time => comparison.add(display.ticks(time))) catch e {
     return match e {
       Refused(bad) => io.report(2, "framequeue: line {bad.line_number}: {bad.reason.message}")

@@ -75,8 +75,8 @@ fn rank(outcome: Outcome, limits: Limits, display: Display) -> Rank {
     judder: needed.judder else 0,
     share: needed.share,
     mean_delay: outcome.seen.mean_delay,
-    buffers: outcome.buffers,
-    arrangement: Int(outcome.arrangement),
+    buffers: outcome.trial.buffers,
+    arrangement: Int(outcome.trial.arrangement),
   }
 }
 

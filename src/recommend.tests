@@ -1,4 +1,5 @@
-import ./replay { Arrangement }
+import ./forecast { LateStart }
+import ./trial { Arrangement, Trial }
 
 const screen = Display { hz: 60, width: 1920, height: 1080, pixel_bytes: 4 }
 
@@ -18,7 +19,8 @@ fn outcome(
     judder: 0,
   }
 
-  Outcome { arrangement, buffers, shown: refreshes - repeats, discarded: 0, pending: 0, seen }
+  trial = Trial(arrangement, buffers, LateStart { history: 30, margin: 1 })
+  Outcome { trial, shown: refreshes - repeats, discarded: 0, pending: 0, seen }
 }
 
 fn Outcome.with_ms(self, freeze: Int, judder: Int) -> Outcome {
@@ -27,12 +29,12 @@ fn Outcome.with_ms(self, freeze: Int, judder: Int) -> Outcome {
 }
 
 fn smoothest(outcomes: [Outcome], limits: Limits) -> Arrangement {
-  best(outcomes, limits, screen).arrangement
+  best(outcomes, limits, screen).trial.arrangement
 }
 
 fn recommended(outcomes: [Outcome], share: Limit) -> Arrangement? {
   chosen = best(outcomes, Limits { share }, screen)
-  if meets(chosen.seen, Limits { share }, screen) { chosen.arrangement } else { none }
+  if meets(chosen.seen, Limits { share }, screen) { chosen.trial.arrangement } else { none }
 }
 
 test "a looser limit buys a lower delay" {

@@ -6,40 +6,18 @@
 import ./forecast { Prediction }
 import ./late_start { OpenRefreshes }
 import ./meter { Meter, Reading, Showing, measures }
-import ./swap_chain { BufferCount, Keeps, SwapChain, blank }
+import ./swap_chain { SwapChain, blank }
 import ./timeline { Drawing, Pipeline, finish_of, first_chance, is_due_at, refresh_from, was_drawn }
+import ./trial { Trial }
 import ./units { DrawTime, Period, Ticks, periods_between, round_up, second }
 
 // This is 100 years at the highest rate, and longer at any other.
 const max_clock = i128(100 * 365 * 24 * 3600 * second) * units.max_ticks_per_nanosecond
 
-pub table Arrangement | title: Str                  | keeps: Keeps | starts_late: Bool {
-  double              | "double buffer"             | :every_frame | false
-  queue               | "queue"                     | :every_frame | false
-  mailbox             | "mailbox"                   | :newest      | false
-  late_double         | "double buffer, late start" | :every_frame | true
-  late_queue          | "queue, late start"         | :every_frame | true
-}
-
-pub data Setup { period: Period, queue_buffers: BufferCount }
-
-pub table buffer_count(arrangement: Arrangement, setup: Setup) -> BufferCount {
-  :double or :late_double | _ => 2
-  :queue or :late_queue   | _ => setup.queue_buffers
-  :mailbox                | _ => 3
-}
-
-pub data Outcome {
-  arrangement: Arrangement,
-  buffers: BufferCount,
-  shown: Int,
-  discarded: Int,
-  pending: Int,
-  seen: Reading,
-}
+pub data Outcome { trial: Trial, shown: Int, discarded: Int, pending: Int, seen: Reading }
 
 pub type Replay {
-  pub readonly arrangement: Arrangement,
+  pub readonly trial: Trial,
   period: Period,
   chain: SwapChain,
   meter: Meter,
@@ -56,7 +34,8 @@ pub type Replay {
   // The frames that are measured are the ones that the chain put on screen and counted as shown.
   claim @meter.showings.map(showing => showing.frame) == @chain.appeared
 
-  claim @chain.keeps == @arrangement.keeps and @meter.period == @period
+  claim @chain.keeps == @trial.arrangement.keeps and @meter.period == @period
+  claim @chain.buffer_count == @trial.buffers
   claim if @chain.keeps is :newest { @chain.buffer_count == 3 }
 
   // The next refresh is later than all that has happened.
@@ -106,16 +85,16 @@ spec fn Replay.pipeline(self) -> Pipeline {
   Pipeline { period: @period, buffers: @chain.buffer_count, keeps: @chain.keeps }
 }
 
-pub fn Replay.new(arrangement: Arrangement, setup: Setup) -> Replay {
-  claim result.arrangement == arrangement and result.frames() == 0 and result.times().size == 0
+pub fn Replay.new(trial: Trial, period: Period) -> Replay {
+  claim result.trial == trial and result.frames() == 0 and result.times().size == 0
   claim result.is_between_frames()
 
   Replay {
-    arrangement,
-    period: setup.period,
-    chain: SwapChain(buffer_count(arrangement, setup), arrangement.keeps),
-    meter: Meter(setup.period),
-    next_refresh: setup.period,
+    trial,
+    period,
+    chain: SwapChain(trial.buffers, trial.arrangement.keeps),
+    meter: Meter(period),
+    next_refresh: period,
   }
 }
 
@@ -136,7 +115,7 @@ pub spec fn Replay.times(self) -> [DrawTime] { @drawings.map(drawing => drawing.
 pub fn Replay.is_out_of_time(self) -> Bool { @now > max_clock }
 
 spec fn Replay.should_begin_at(self, begin: Int, prediction: Prediction?) -> Bool {
-  plan = if @arrangement.starts_late { prediction } else { none }
+  plan = if @trial.arrangement.starts_late { prediction } else { none }
   timeline.begins_on_time(@drawings, @pipeline(), begin, plan)
 }
 
@@ -181,7 +160,7 @@ fn Replay.begin_frame(edit self, begin: Ticks, time: DrawTime) {
     and frame.began_at == begin
     and @drawings == old @drawings + [Drawing { frame, time, due }]
   claim @now == begin + time and @next_refresh == old @next_refresh
-  claim @arrangement == old @arrangement and @pipeline() == old @pipeline()
+  claim @trial == old @trial and @pipeline() == old @pipeline()
 
   @chain.begin_frame(begin)
   @now = begin + time
@@ -219,7 +198,7 @@ fn Replay.begin_time(self, prediction: Prediction?) -> Ticks {
   // If every buffer is in use then a frame is waiting, so the next refresh frees one.
   ready = if @chain.free.is_empty() { @next_refresh } else { @now }
   prove ready == timeline.ready_at(@drawings, @pipeline())
-  if not @arrangement.starts_late { return ready }
+  if not @trial.arrangement.starts_late { return ready }
 
   open = OpenRefreshes { first: @next_refresh + @chain.waiting.size * @period, period: @period }
 
@@ -237,7 +216,7 @@ fn Replay.refresh_through(edit self, time: Ticks) {
   proved require @chain.drawing is none or time < @now
 
   claim @frames() == old @frames() and @chain.drawing == old @chain.drawing
-  claim @arrangement == old @arrangement and @pipeline() == old @pipeline()
+  claim @trial == old @trial and @pipeline() == old @pipeline()
   claim @now == old @now and @drawings == old @drawings
 
   claim @next_refresh > time and @next_refresh >= old @next_refresh
@@ -294,7 +273,7 @@ spec fn Replay.final_showings(self) -> [Showing] {
 // The frames that an outcome counts as shown, and those that it measures, are the ones that appear.
 pub spec fn describes(outcome: Outcome, replay: Replay) -> Bool {
   showings = replay.final_showings()
-  outcome.arrangement == replay.arrangement
+  outcome.trial == replay.trial
     and outcome.shown == showings.size
     and outcome.discarded == replay.chain.discarded
     and timeline.none_is_lost_before(replay.next_refresh + 1, replay.drawings, showings)
@@ -314,8 +293,7 @@ pub fn Replay.finish(take self) -> Outcome? {
 
   @refresh_through(@next_refresh)
   Outcome {
-    arrangement: @arrangement,
-    buffers: @chain.buffer_count,
+    trial: @trial,
     shown: @chain.shown,
     discarded: @chain.discarded,
     pending: @chain.pending(),

@@ -1,11 +1,13 @@
-import ./forecast { Forecast }
+import ./forecast { Forecast, LateStart }
+import ./trial { Arrangement }
 
-const every_ten = Setup { period: 10, queue_buffers: 3 }
+const settings = LateStart { history: 3, margin: 1 }
 
-fn play(arrangement: Arrangement, times: [Int], setup: Setup = every_ten) -> Outcome {
-  var replay = Replay(arrangement, setup), forecast = Forecast(history: 3, margin: 1)
+fn play(arrangement: Arrangement, times: [Int], period: Period = 10, queue: Int = 3) -> Outcome {
+  var replay = Replay(Trial(arrangement, queue, settings), period)
+  var forecast = Forecast(settings.history)
   for time in times {
-    replay.draw(forecast.prediction(), time)
+    replay.draw(forecast.prediction(settings.margin), time)
     forecast.record(time)
   }
 
@@ -13,14 +15,14 @@ fn play(arrangement: Arrangement, times: [Int], setup: Setup = every_ten) -> Out
 }
 
 test "with no frames there's nothing to measure" {
-  expect Replay(each(Arrangement.all), every_ten).finish() is none
+  expect Replay(Trial(each(Arrangement.all), 3, settings), 10).finish() is none
 }
 
 test "however fast the drawing is, each buffer in the queue adds a refresh of delay" {
   times = List.filled(50, 2)
   expect play(:double, times).seen.worst_delay == 10
   expect play(:queue, times).seen.worst_delay == 20
-  expect play(:queue, times, Setup { ..every_ten, queue_buffers: 5 }).seen.worst_delay == 40
+  expect play(:queue, times, queue: 5).seen.worst_delay == 40
 }
 
 test "a queue hides a hitch that two buffers show" {
@@ -53,7 +55,7 @@ test "a frame that finishes exactly at a refresh makes it" {
 }
 
 test "a long stall is counted exactly" {
-  seen = play(:double, [1, 3600 * second], Setup { ..every_ten, period: 1 }).seen
+  seen = play(:double, [1, 3600 * second], period: 1).seen
   expect seen.repeats == 3600 * second - 1
 }
 

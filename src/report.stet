@@ -60,14 +60,14 @@ fn frames_table(outcomes: [Outcome], display: Display) -> Text {
       "{outcome.shown}",
       "{outcome.discarded}",
       "{outcome.pending}",
-      "{outcome.buffers}",
-      mebibytes_text(display.memory(outcome.buffers)),
+      "{outcome.trial.buffers}",
+      mebibytes_text(display.memory(outcome.trial.buffers)),
     ],
   )
 }
 
 fn recommendation(chosen: Outcome, display: Display, limits: Limits) -> Text {
-  "Recommended: {chosen.arrangement.title}\n"
+  "Recommended: {chosen.trial.arrangement.title}\n"
     + "Its delay of {time_text(chosen.seen.mean_delay, display)} is the lowest "
     + "with {limits_text(limits)}.\n"
 }
@@ -75,7 +75,7 @@ fn recommendation(chosen: Outcome, display: Display, limits: Limits) -> Text {
 fn nearest_miss(smoothest: Outcome, display: Display, limits: Limits) -> Text {
   "No arrangement has {limits_text(limits)}.\n"
     + "The smoothest needs {offer(limits, needs(smoothest.seen, limits, display))}: "
-    + "{smoothest.arrangement.title}\n"
+    + "{smoothest.trial.arrangement.title}\n"
 }
 
 fn limits_text(limits: Limits) -> Text {
@@ -108,7 +108,9 @@ fn offer(given: Limits, needed: Limits) -> Text {
 fn format(take header: List<Text>, outcomes: [Outcome], cells: fn(Outcome) -> List<Text>) -> Text {
   alignments = List.filled_by(header.size, at => if at == 0 { Align.left } else { Align.right })
   var rows: List<List<Text>> = [header]
-  for outcome in outcomes { rows.push(["{outcome.arrangement.title}"] + cells(outcome)) }
+  for outcome in outcomes {
+    rows.push(["{outcome.trial.arrangement.title}"] + cells(outcome))
+  }
 
   unicode.format_table(rows, alignments)
 }
