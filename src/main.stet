@@ -3,30 +3,27 @@ import cli
 import io
 import ./comparison { Comparison, TooLong }
 import ./display { Display, Hertz, PixelBytes, Pixels }
-import ./forecast { History, LateStart }
+import ./forecast { History }
 import ./recommend { Limit, Limits, TimeLimit }
 import ./recording
 import ./report
-import ./swap_chain { max_buffers }
-import ./trial { Arrangement, Trial }
-import ./units { Milliseconds, RecordedTime, ticks_per_refresh }
-
-type QueueBuffers = Int where 3 <= it <= max_buffers
-type Margin = Milliseconds where 0 <= it <= 1000
+import ./search { Margin, QueueBuffers }
+import ./units { RecordedTime, ticks_per_refresh }
 
 // Replays a viewport's drawing times through several display buffer arrangements, and recommends
 // the one with the least pen lag that's smooth enough. Exits with 1 if none is.
 data Options {
-  file: cli.FileOrDash?,        // one drawing time on each line, in ms (default: standard input)
-  limit: Limit = 2,             // the share of refreshes that may repeat a frame
-  max_freeze: TimeLimit?,       // the longest that a frame may stay on screen (off by default)
-  max_judder: TimeLimit?,       // the most that the delay may change, on average (off by default)
-  hz: Hertz = 60,               // the display's refresh rate
-  queue: QueueBuffers = 3,      // buffers in the longer queue, counting the one on screen
-  history: History = 30,        // how many frames a late start's prediction looks back
-  margin: Margin = 1,           // ms that a late start adds to the slowest of those frames
-  width: Pixels = 1920,         // the viewport's width in pixels
-  height: Pixels = 1080,        // the viewport's height in pixels
+  file: cli.FileOrDash?,  // one drawing time on each line, in ms (default: standard input)
+  limit: Limit = 2,  // the share of refreshes that may repeat a frame
+  max_freeze: TimeLimit?,  // the longest that a frame may stay on screen (off by default)
+  max_judder: TimeLimit?,  // the most that the delay may change, on average (off by default)
+  hz: Hertz = 60,  // the display's refresh rate
+  search: Bool,  // find the best --queue, --history and --margin, keeping any that are given
+  queue: QueueBuffers?,  // buffers in the longer queue, counting the one on screen (3 by default)
+  history: History?,  // how many frames a late start's prediction looks back (30 by default)
+  margin: Margin?,  // ms that a late start adds to the slowest of those frames (1 by default)
+  width: Pixels = 1920,  // the viewport's width in pixels
+  height: Pixels = 1080,  // the viewport's height in pixels
   pixel_bytes: PixelBytes = 4,  // bytes in a pixel
 }
 
@@ -65,7 +62,7 @@ claim before report.text(results, _, _, _) { results.frames == times_read() }
 
 // The report is given those results, and the best of all their outcomes for the limits that it
 // states.
-claim before report.text(results, display, limits, best) {
+claim before report.text(results, display, limits, best, _) {
   (last Comparison.finish returned finished and finished == results)
     and last recommend.best(outcomes, asked, judged_on) returned chosen
     and outcomes == results.outcomes
@@ -96,8 +93,8 @@ fn main() -> u8 {
     pixel_bytes: options.pixel_bytes,
   }
 
-  late = LateStart { history: options.history, margin: display.ticks(options.margin.units) }
-  trials = Arrangement.all.map(arrangement => Trial(arrangement, options.queue, late))
+  choices = if options.search { search.searched } else { search.defaults }
+  trials = choices.fixing(options.queue, options.history, options.margin).trials(display)
   var comparison = Comparison(trials, ticks_per_refresh)
   each_draw_time(options.file, time => comparison.add(display.ticks(time))) catch e {
     return match e {
@@ -112,7 +109,7 @@ fn main() -> u8 {
 
   limits = Limits { freeze: options.max_freeze, judder: options.max_judder, share: options.limit }
   best = recommend.best(results.outcomes, limits, display)
-  io.write_stdout(report.text(results, display, limits, best)) catch e {
+  io.write_stdout(report.text(results, display, limits, best, options.search)) catch e {
     return io.report(3, "framequeue: the report was lost: {e}")
   }
 

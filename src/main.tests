@@ -302,7 +302,7 @@ test "a limit on freeze or judder is from 0 to 3600000, with two decimals" with 
     out_of_range = refusal("{option} must be 0 to 3600000 (see --help)")
     expect run_command("in {option} -0.01") == out_of_range
     expect run_command("in {option} 3600000.01") == out_of_range
-    expect run_command("in {option} 0.125")
+    expect run_command("in --search {option} 0.125")
       == refusal("{option} has to be a number with at most 2 decimal places (see --help)")
   })
 }
@@ -317,5 +317,150 @@ test "a limit that would be refused isn't offered" with scenarios {
     beyond = run_command("--hz 59.999 --max-freeze 50", input: hours)
     expect beyond.exit_code == 1
     expect beyond.stdout.contains("The smoothest needs more than --max-freeze allows: ")
+  })
+}
+
+test "a search finds the settings for a late start" with scenarios {
+  expected = """
+    Recording: 16 frames, drawn in 4.46 ms on average
+    Display: 100 Hz (a refresh every 10.00 ms), 1920x1080, 4 bytes a pixel
+
+    arrangement                   delay     worst    freeze   judder   repeated   limit
+    double buffer              10.00 ms  10.00 ms  10.00 ms  0.00 ms  0 (0.00%)     met
+    queue                      18.53 ms  20.00 ms  10.00 ms  0.71 ms  0 (0.00%)     met
+    mailbox                     7.48 ms  12.60 ms  10.00 ms  2.69 ms  0 (0.00%)  missed
+    double buffer, late start   5.31 ms  10.00 ms  10.00 ms  0.66 ms  0 (0.00%)     met
+    queue, late start           5.31 ms  10.00 ms  10.00 ms  0.66 ms  0 (0.00%)     met
+
+    arrangement                shown  discarded  pending  buffers    memory  history  margin
+    double buffer                 16          0        0        2  15.8 MiB        -       -
+    queue                         15          0        1        3  23.7 MiB        -       -
+    mailbox                        8          8        0        3  23.7 MiB        -       -
+    double buffer, late start     16          0        0        2  15.8 MiB        1     0.5
+    queue, late start             16          0        0        3  23.7 MiB        1     0.5
+
+    delay     from reading the pen to showing the frame: the mean, and then the worst
+    freeze    the longest that one frame stayed on screen
+    judder    the mean change in delay from one shown frame to the next
+    repeated  refreshes that showed no new frame
+
+    Recommended: double buffer, late start
+    Its delay of 5.31 ms is the lowest with at most 0.00% of refreshes repeated and 1.00 ms of judder.
+    Settings: --history 1 --margin 0.5
+    """
+
+  with_tool(() => {
+    options = "--search --hz 100 --limit 0 --max-judder 1"
+    expect run_command(
+      options,
+      input: "9\n4\n4.4\n4\n4.3\n4\n4.4\n4\n4.2\n4\n4.4\n4\n4.3\n4\n4.4\n4\n",
+    ) == CommandResult { stdout: "{expected}\n" }
+  })
+}
+
+test "a search keeps the settings that are given" with scenarios {
+  expected = """
+    Recording: 10 frames, drawn in 6.90 ms on average
+    Display: 100 Hz (a refresh every 10.00 ms), 1920x1080, 4 bytes a pixel
+
+    arrangement                   delay     worst    freeze   judder   repeated   limit
+    double buffer              11.00 ms  20.00 ms  20.00 ms  2.22 ms  1 (9.10%)  missed
+    queue                      17.78 ms  20.00 ms  10.00 ms  1.75 ms  0 (0.00%)     met
+    mailbox                     9.86 ms  15.00 ms  10.00 ms  3.67 ms  0 (0.00%)  missed
+    double buffer, late start  10.50 ms  19.25 ms  20.00 ms  2.44 ms  1 (9.10%)  missed
+    queue, late start          12.63 ms  19.25 ms  20.00 ms  1.97 ms  1 (9.10%)  missed
+
+    arrangement                shown  discarded  pending  buffers    memory  history  margin
+    double buffer                 10          0        0        2  15.8 MiB        -       -
+    queue                          9          0        1        3  23.7 MiB        -       -
+    mailbox                        7          3        0        3  23.7 MiB        -       -
+    double buffer, late start     10          0        0        2  15.8 MiB       30    2.25
+    queue, late start             10          0        0        3  23.7 MiB       30    2.25
+
+    delay     from reading the pen to showing the frame: the mean, and then the worst
+    freeze    the longest that one frame stayed on screen
+    judder    the mean change in delay from one shown frame to the next
+    repeated  refreshes that showed no new frame
+
+    Recommended: queue
+    Its delay of 17.78 ms is the lowest with at most 0.00% of refreshes repeated and 2.00 ms of judder.
+    Settings: --queue 3
+    """
+
+  with_tool(() => {
+    scenarios.write_file("strokes.txt", "# one stroke\n6\n6\n7\n6\n12\n6\n7\n6\n6\n7\n")
+    options = "--search --hz 100 --limit 0 --history 30 --margin 2.250 --max-judder 2 strokes.txt"
+    expect run_command(options) == CommandResult { stdout: "{expected}\n" }
+  })
+}
+
+test "a search that meets no limit gives the smoothest trial's settings" with scenarios {
+  expected = """
+    Recording: 12 frames, drawn in 6.42 ms on average
+    Display: 100 Hz (a refresh every 10.00 ms), 1920x1080, 4 bytes a pixel
+
+    arrangement                   delay     worst    freeze    judder    repeated   limit
+    double buffer              14.17 ms  60.00 ms  60.00 ms   9.09 ms  5 (29.42%)  missed
+    queue                      29.56 ms  60.00 ms  30.00 ms  12.88 ms  2 (18.19%)  missed
+    mailbox                     5.00 ms  10.00 ms  50.00 ms   5.67 ms  4 (50.00%)  missed
+    double buffer, late start  10.75 ms  56.00 ms  60.00 ms   9.45 ms  5 (29.42%)  missed
+    queue, late start          10.75 ms  56.00 ms  60.00 ms   9.45 ms  5 (29.42%)  missed
+
+    arrangement                shown  discarded  pending  buffers    memory  history  margin
+    double buffer                 12          0        0        2  15.8 MiB        -       -
+    queue                          9          0        3        5  39.6 MiB        -       -
+    mailbox                        4          8        0        3  23.7 MiB        -       -
+    double buffer, late start     12          0        0        2  15.8 MiB        1       4
+    queue, late start             12          0        0        3  23.7 MiB        1       4
+
+    delay     from reading the pen to showing the frame: the mean, and then the worst
+    freeze    the longest that one frame stayed on screen
+    judder    the mean change in delay from one shown frame to the next
+    repeated  refreshes that showed no new frame
+
+    No arrangement has at most 20.00% of refreshes repeated and 10.00 ms of freeze.
+    The smoothest needs --max-freeze 30.00: queue
+    Settings: --queue 5
+    """
+
+  with_tool(() => {
+    options = "--search --hz 100 --limit 20 --max-freeze 10"
+    expect run_command(options, input: "2\n2\n2\n2\n2\n2\n55\n2\n2\n2\n2\n2\n")
+      == CommandResult { exit_code: 1, stdout: "{expected}\n" }
+  })
+}
+
+test "a search gives no settings for an arrangement that uses none" with scenarios {
+  expected = """
+    Recording: 10 frames, drawn in 2.00 ms on average
+    Display: 100 Hz (a refresh every 10.00 ms), 1920x1080, 4 bytes a pixel
+
+    arrangement                   delay     worst    freeze   judder   repeated  limit
+    double buffer              10.00 ms  10.00 ms  10.00 ms  0.00 ms  0 (0.00%)    met
+    queue                      18.78 ms  20.00 ms  10.00 ms  1.25 ms  0 (0.00%)    met
+    mailbox                     2.00 ms   2.00 ms  10.00 ms  0.00 ms  0 (0.00%)    met
+    double buffer, late start   7.40 ms  10.00 ms  10.00 ms  1.33 ms  0 (0.00%)    met
+    queue, late start           7.40 ms  10.00 ms  10.00 ms  1.33 ms  0 (0.00%)    met
+
+    arrangement                shown  discarded  pending  buffers    memory  history  margin
+    double buffer                 10          0        0        2  15.8 MiB        -       -
+    queue                          9          0        1        3  23.7 MiB        -       -
+    mailbox                        2          8        0        3  23.7 MiB        -       -
+    double buffer, late start     10          0        0        2  15.8 MiB        3       4
+    queue, late start             10          0        0        3  23.7 MiB        3       4
+
+    delay     from reading the pen to showing the frame: the mean, and then the worst
+    freeze    the longest that one frame stayed on screen
+    judder    the mean change in delay from one shown frame to the next
+    repeated  refreshes that showed no new frame
+
+    Recommended: mailbox
+    Its delay of 2.00 ms is the lowest with at most 2.00% of refreshes repeated.
+    """
+
+  with_tool(() => {
+    options = "--search --hz 100"
+    expect run_command(options, input: "1\n2\n1\n3\n1\n2\n1\n6\n1\n2\n")
+      == CommandResult { stdout: "{expected}\n" }
   })
 }

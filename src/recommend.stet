@@ -2,6 +2,7 @@
 import ./display { Display }
 import ./meter { Reading }
 import ./replay { Outcome }
+import ./trial { Arrangement }
 import ./units { PrintedMs, Ticks }
 
 pub type Percent = Decimal(2)
@@ -63,6 +64,8 @@ data Rank {
   mean_delay: Ticks,
   buffers: Int,
   arrangement: Int,
+  history: Int,
+  margin: Ticks,
 }
 
 Rank is Ordered
@@ -77,6 +80,8 @@ fn rank(outcome: Outcome, limits: Limits, display: Display) -> Rank {
     mean_delay: outcome.seen.mean_delay,
     buffers: outcome.trial.buffers,
     arrangement: Int(outcome.trial.arrangement),
+    history: outcome.trial.late?.history else 0,
+    margin: outcome.trial.late?.margin else 0,
   }
 }
 
@@ -97,4 +102,11 @@ pub fn best(outcomes: [Outcome], limits: Limits, display: Display) -> Outcome {
   claim if limits.share == 0 and meets(result.seen, limits, display) { result.seen.repeats == 0 }
 
   outcomes.min_by(outcome => rank(outcome, limits, display)) else panic("there are outcomes")
+}
+
+// The rows of a report: each arrangement's best outcome, in the table's order.
+pub fn best_of_each(outcomes: [Outcome], limits: Limits, display: Display) -> List<Outcome> {
+  Arrangement.all.map(arrangement => {
+    best(outcomes.filter(outcome => outcome.trial.arrangement == arrangement), limits, display)
+  })
 }

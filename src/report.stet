@@ -4,7 +4,8 @@ import ./comparison { Results }
 import ./display { Display }
 import ./recommend { Limits, max_time_limit, meets, needs, repeated_share }
 import ./replay { Outcome }
-import ./units { Ticks, ticks_per_refresh }
+import ./trial { Trial }
+import ./units { Milliseconds, Ticks, ticks_per_refresh }
 
 const legend = """
   delay     from reading the pen to showing the frame: the mean, and then the worst
@@ -13,11 +14,18 @@ const legend = """
   repeated  refreshes that showed no new frame
   """
 
-pub fn text(results: Results, display: Display, limits: Limits, best: Outcome) -> Text {
+pub fn text(
+  results: Results,
+  display: Display,
+  limits: Limits,
+  best: Outcome,
+  is_search: Bool,
+) -> Text {
+  rows = recommend.best_of_each(results.outcomes, limits, display)
   parts = [
     heading(results, display),
-    smoothness_table(results.outcomes, display, limits),
-    frames_table(results.outcomes, display),
+    smoothness_table(rows, display, limits),
+    frames_table(rows, display, is_search),
     "{legend}\n",
     if meets(best.seen, limits, display) {
       recommendation(best, display, limits)
@@ -26,7 +34,7 @@ pub fn text(results: Results, display: Display, limits: Limits, best: Outcome) -
     },
   ]
 
-  parts.join("\n")
+  parts.join("\n") + if is_search { settings_line(best.trial, display) } else { "" }
 }
 
 fn heading(results: Results, display: Display) -> Text {
@@ -52,18 +60,26 @@ fn smoothness_table(outcomes: [Outcome], display: Display, limits: Limits) -> Te
   })
 }
 
-fn frames_table(outcomes: [Outcome], display: Display) -> Text {
-  format(
-    ["arrangement", "shown", "discarded", "pending", "buffers", "memory"],
-    outcomes,
-    outcome => [
+fn frames_table(outcomes: [Outcome], display: Display, is_search: Bool) -> Text {
+  var header: List<Text> = ["arrangement", "shown", "discarded", "pending", "buffers", "memory"]
+  if is_search { header += ["history", "margin"] }
+
+  format(header, outcomes, outcome => {
+    cells: List<Text> = [
       "{outcome.shown}",
       "{outcome.discarded}",
       "{outcome.pending}",
       "{outcome.trial.buffers}",
       mebibytes_text(display.memory(outcome.trial.buffers)),
-    ],
-  )
+    ]
+
+    if is_search { cells + late_start_cells(outcome.trial, display) } else { cells }
+  })
+}
+
+fn late_start_cells(trial: Trial, display: Display) -> List<Text> {
+  late = trial.late else return ["-", "-"]
+  ["{late.history}", margin_text(late.margin, display)]
 }
 
 fn recommendation(chosen: Outcome, display: Display, limits: Limits) -> Text {
@@ -104,6 +120,17 @@ fn offer(given: Limits, needed: Limits) -> Text {
   options.join(" ")
 }
 
+// The options that run this trial without a search. It's empty if the trial uses none.
+fn settings_line(trial: Trial, display: Display) -> Text {
+  var options = ""
+  if trial.arrangement.buffers is none { options += " --queue {trial.buffers}" }
+  if trial.late is some(late) {
+    options += " --history {late.history} --margin {margin_text(late.margin, display)}"
+  }
+
+  if options.is_empty() { "" } else { "Settings:{options}\n" }
+}
+
 // Lays out a row for each outcome, which begins with its arrangement's title.
 fn format(take header: List<Text>, outcomes: [Outcome], cells: fn(Outcome) -> List<Text>) -> Text {
   alignments = List.filled_by(header.size, at => if at == 0 { Align.left } else { Align.right })
@@ -116,5 +143,10 @@ fn format(take header: List<Text>, outcomes: [Outcome], cells: fn(Outcome) -> Li
 }
 
 fn time_text(time: Ticks, display: Display) -> Text { "{display.printed(time)} ms" }
+
+// This is exact, since a margin is a whole number of nanoseconds.
+fn margin_text(margin: Ticks, display: Display) -> Text {
+  Milliseconds.units(display.nanoseconds(margin)).text().without_trailing_zeros()
+}
 
 fn mebibytes_text(bytes: Int) -> Text { "{(F64(bytes) / 1_048_576.0).to_fixed(1)} MiB" }
