@@ -27,6 +27,30 @@ test "every short recording of a few times matches the model" {
   }
 }
 
+data Tried { arrangement: Arrangement, queue: BufferCount, history: Short, margin: ShortTime }
+
+test "a trial has the same outcome alone as it has among others" (
+  first: ShortTime,
+  rest: List<ShortTime>,
+  period: Short,
+  tried: List<Tried>,
+) {
+  times: List<Int> = [Int(first)] + rest.map(time => Int(time))
+  trials = tried.map(each => {
+    Trial(each.arrangement, each.queue, LateStart { history: each.history, margin: each.margin })
+  })
+
+  expect outcomes(trials, times, period)
+    == trials.flat_map(trial => outcomes([trial], times, period))
+}
+
+fn outcomes(trials: [Trial], times: [Int], period: Period) -> List<Outcome> {
+  var comparison = Comparison(trials, period)
+  for time in times { comparison.add(time) }
+
+  (comparison.finish() else panic("there are frames")).outcomes
+}
+
 test "a recording that would overflow the clock is refused" {
   set_time_limit(120s)
   hour = i128(3600 * 10_000) * units.ticks_per_refresh  // At 10,000 Hz.

@@ -464,3 +464,99 @@ test "a search gives no settings for an arrangement that uses none" with scenari
       == CommandResult { stdout: "{expected}\n" }
   })
 }
+
+test "settings are written exactly" with scenarios {
+  with_tool(() => {
+    for (given, written) in [("0.0", "0"), ("0.000001", "0.000001"), ("100.0", "100")] {
+      options = "--search --hz 1.001 --history 1000000 --margin {given}"
+      expect run_command(options, input: "700\n".repeat(40)).stdout
+        .ends_with("\nSettings: --history 1000000 --margin {written}\n")
+    }
+
+    // Only a queue can begin early enough for these hitches.
+    input = "1500\n200\n200\n".repeat(10)
+    report = run_command("--search --hz 1 --max-judder 99 --queue 16 --margin 1000", input: input)
+    expect report.stdout.ends_with("\nSettings: --queue 16 --history 3 --margin 1000\n")
+  })
+}
+
+test "the help has the new options, and every default" with scenarios {
+  with_tool(() => {
+    help = run_command("--help").stdout
+    expect help.contains("\n  --search ")
+    for (option, default) in [
+      ("limit", "2.00"),
+      ("max-freeze", "off"),
+      ("max-judder", "off"),
+      ("hz", "60.000"),
+      ("queue", "3"),
+      ("history", "30"),
+      ("margin", "1"),
+      ("width", "1920"),
+      ("height", "1080"),
+      ("pixel-bytes", "4"),
+    ] {
+      expect help.lines().any(line => {
+        line.starts_with("  --{option} ") and line.contains("({default} by default)")
+      })
+    }
+  })
+}
+
+// The words of an arrangement's rows, in both of a report's tables.
+fn row_words(report: Str, at: Int) -> List<Text> {
+  lines = report.lines()
+  "{lines[4 + at]} {lines[11 + at]}".words().map(word => "{word}")
+}
+
+test "a search's rows are the ones that their settings give without a search" (
+  times: List<ShortMs>,
+  judder: ShortMs,
+) with scenarios {
+  with_tool(() => {
+    input = "4\n" + times.map(time => "{time}\n").join("")
+    options = "--hz 59.94 --max-freeze 20 --max-judder {judder}"
+    searched = run_command("--search {options}", input: input).stdout
+    for at in 0..5 {
+      row = row_words(searched, at)
+      [buffers, _, _, history, margin] = row.last_items(5) else panic("the row is whole")
+      var settings = ""
+      if buffers != "2" { settings += " --queue {buffers}" }
+      if history != "-" { settings += " --history {history} --margin {margin}" }
+
+      alone = run_command("{options}{settings}", input: input).stdout
+      expect row_words(alone, at) == row[..row.size - 2]
+    }
+  })
+}
+
+test "offered limits recommend the same trial, and none of them can be lower" (
+  times: List<ShortMs>,
+  is_search: Bool,
+  freeze: ShortMs?,
+  judder: ShortMs?,
+) with scenarios {
+  with_tool(() => {
+    // No trial can hide the second frame's hitch.
+    input = "10\n100\n" + times.map(time => "{time}\n").join("")
+    var options = "--limit 0"
+    if is_search { options += " --search" }
+    if freeze is some(ms) { options += " --max-freeze {3 * ms}" }
+    if judder is some(ms) { options += " --max-judder {ms}" }
+
+    missed = run_command(options, input: input).stdout
+    (_, some(ending)) = missed.cut_text("The smoothest needs ") else panic("limits are offered")
+    (offer, some(trial)) = ending.cut_text(": ") else panic("a trial is named")
+
+    // An option that's repeated has its last value.
+    met = run_command("{options} {offer}", input: input)
+    (_, some(advice)) = met.stdout.cut_text("Recommended: ") else panic("the offer is met")
+    expect met.exit_code == 0
+    expect advice.lines().filter(line => not line.starts_with("Its delay")) == trial.lines()
+
+    for pair in offer.words().list().chunks(2) {
+      lower = (units.PrintedMs.read(pair[1]) else panic("it has two places")) - 0.01
+      expect run_command("{options} {offer} {pair[0]} {lower}", input: input).exit_code == 1
+    }
+  })
+}

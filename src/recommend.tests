@@ -52,6 +52,17 @@ test "a tie goes to less memory, and then to the first" {
   expect recommended(outcomes.reversed(), 1) == :double
 }
 
+test "a tie within an arrangement goes to fewer buffers, then history, then margin" {
+  tied = outcome(:late_queue, 3, 6, 0)
+  in_order = [(3, 3, 4), (3, 10, 0), (3, 10, 1), (4, 1, 0)].map(((queue, history, margin)) => {
+    Outcome { ..tied, trial: Trial(:late_queue, queue, LateStart { history, margin }) }
+  })
+
+  for at, first in in_order {
+    expect best(in_order[at..].reversed(), Limits { share: 0 }, screen) == first
+  }
+}
+
 test "one repeat in a long recording isn't rounded away" {
   seen = outcome(:double, 2, 17, 1, refreshes: 1_000_000).seen
   expect repeated_share(seen) == 0.01 and not meets(seen, Limits { share: 0 }, screen)

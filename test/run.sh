@@ -18,6 +18,12 @@ expect_line 'Recommended: queue'
 awk 'BEGIN { for (i = 0; i < 720000; i++) print 5 }' | "$PROGRAM" --hz 120 > out
 expect_line 'mailbox 6.67 ms 8.33 ms 8.33 ms 2.22 ms 0 (0.00%) met'
 
+# A search of an hour's frames, through a pipe. Only the longest history remembers each hitch.
+awk 'BEGIN { for (i = 0; i < 216000; i++) print (i % 50 == 0 ? 12 : 3) }' |
+  "$PROGRAM" --search --limit 0 --max-judder 0.1 > out
+expect_line 'double buffer, late start 12.00 ms 16.67 ms 16.67 ms 0.00 ms 0 (0.00%) met'
+expect_line 'Settings: --history 100 --margin 0'
+
 # The longest replay that's allowed, with every option at its largest.
 largest='--hz 10000 --queue 16 --history 1000000 --margin 1000 --limit 100
   --width 1000000 --height 1000000 --pixel-bytes 1024'
