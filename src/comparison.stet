@@ -41,6 +41,9 @@ pub fn Comparison.new(trials: [Trial], period: Period) -> Comparison {
 }
 
 fn prediction_for(trial: Trial, forecasts: [Forecast]) -> Prediction? {
+  claim trial.late is none
+    or any forecast in forecasts { should_predict(result, forecast.recorded, trial.late) }
+
   late = try trial.late
   forecast = forecasts.first_where(each => each.history() == late.history)
     else panic("every history has a forecast")
@@ -50,6 +53,7 @@ fn prediction_for(trial: Trial, forecasts: [Forecast]) -> Prediction? {
 pub fn Comparison.add(edit self, time: DrawTime) {
   claim fails == any replay in old @replays { replay.is_out_of_time() }
   claim if succeeds { @frames == old @frames + 1 }
+  claim @trials == old @trials
 
   // Each replay draws the frame, by a prediction that comes only from its earlier frames and its
   // own settings.

@@ -104,8 +104,16 @@ pub fn best(outcomes: [Outcome], limits: Limits, display: Display) -> Outcome {
   outcomes.min_by(outcome => rank(outcome, limits, display)) else panic("there are outcomes")
 }
 
+pub spec fn has_every_arrangement(outcomes: [Outcome]) -> Bool {
+  every arrangement: Arrangement {
+    any outcome in outcomes { outcome.trial.arrangement == arrangement }
+  }
+}
+
 // The rows of a report: each arrangement's best outcome, in the table's order.
 pub fn best_of_each(outcomes: [Outcome], limits: Limits, display: Display) -> List<Outcome> {
+  proved require has_every_arrangement(outcomes)
+
   Arrangement.all.map(arrangement => {
     best(outcomes.filter(outcome => outcome.trial.arrangement == arrangement), limits, display)
   })

@@ -21,6 +21,8 @@ pub fn text(
   best: Outcome,
   is_search: Bool,
 ) -> Text {
+  proved require recommend.has_every_arrangement(results.outcomes)
+
   rows = recommend.best_of_each(results.outcomes, limits, display)
   parts = [
     heading(results, display),

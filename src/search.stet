@@ -30,19 +30,35 @@ pub fn Choices.fixing(self, queue: QueueBuffers?, history: History?, margin: Mar
   }
 }
 
+// Each history with each margin, which is converted to ticks.
+fn Choices.late_starts(self, display: Display) -> List<LateStart> {
+  claim result.size > 0
+
+  margins = @margins.map(margin => display.ticks(margin.units))
+  @histories.flat_map(history => margins.map(margin => LateStart { history, margin }))
+}
+
 pub fn Choices.trials(self, display: Display) -> List<Trial> {
-  var trials = List<Trial>()
-  for arrangement in Arrangement.all {
-    for queue in @queues {
-      for history in @histories {
-        for margin in @margins {
-          // Combinations that differ only in an unused setting are the same trial.
-          late = LateStart { history, margin: display.ticks(margin.units) }
-          trials.push_unique(Trial(arrangement, queue, late))
-        }
-      }
-    }
+  claim every arrangement in Arrangement.all {
+    any trial in result { trial.arrangement == arrangement }
   }
 
+  late_starts = @late_starts(display)
+  var trials = List<Trial>()
+  for arrangement in Arrangement.all { trials += trials_of(arrangement, @queues, late_starts) }
+
   trials
+}
+
+fn trials_of(
+  arrangement: Arrangement,
+  queues: [QueueBuffers],
+  late_starts: [LateStart],
+) -> List<Trial> {
+  claim every trial in result { trial.arrangement == arrangement }
+  claim if queues.size > 0 and late_starts.size > 0 { result.size > 0 }
+
+  // Combinations that differ only in an unused setting are the same trial.
+  combinations = queues.flat_map(queue => late_starts.map(late => Trial(arrangement, queue, late)))
+  Set.of(combinations).keys()
 }
