@@ -58,7 +58,13 @@ claim before Comparison.add(_, time) {
 }
 
 claim before io.write_stdout(_) { Comparison.add.calls.size == times_read() }
-claim before report.text(results, _, _, _) { results.frames == times_read() }
+claim before report.text(results, _, _, _, _) { results.frames == times_read() }
+
+// Those results are for all the trials that were chosen.
+claim before report.text(results, _, _, _, _) {
+  last search.Choices.trials returned trials
+    and results.outcomes.map(outcome => outcome.trial) == trials
+}
 
 // The report is given those results, and the best of all their outcomes for the limits that it
 // states.

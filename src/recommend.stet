@@ -104,6 +104,45 @@ pub fn best(outcomes: [Outcome], limits: Limits, display: Display) -> Outcome {
   outcomes.min_by(outcome => rank(outcome, limits, display)) else panic("there are outcomes")
 }
 
+// Running again with the limits that the best outcome needs recommends the same trial.
+pub proof fn offer_is_met(outcomes: [Outcome], limits: Limits, display: Display) {
+  require not outcomes.is_empty()
+
+  claim if best(outcomes, limits, display) returns smoothest
+      and needs(smoothest.seen, limits, display) returns offered
+      and best(outcomes, offered, display) returns again {
+    again.trial == smoothest.trial and is_within(again.seen, offered, display)
+  }
+}
+
+// Nothing meets those limits if any one that was raised is any lower.
+pub proof fn offer_is_lowest(outcomes: [Outcome], limits: Limits, lower: Limits, display: Display) {
+  require not outcomes.is_empty()
+
+  claim if best(outcomes, limits, display) returns smoothest
+      and needs(smoothest.seen, limits, display) returns offered
+      and lowers_one(limits, offered, lower) {
+    every outcome in outcomes { not is_within(outcome.seen, lower, display) }
+  }
+}
+
+spec fn lowers_one(given: Limits, offered: Limits, lower: Limits) -> Bool {
+  freeze = lower == Limits { ..offered, freeze: lower.freeze }
+    and offered.freeze != given.freeze
+    and is_below(lower.freeze, offered.freeze)
+  judder = lower == Limits { ..offered, judder: lower.judder }
+    and offered.judder != given.judder
+    and is_below(lower.judder, offered.judder)
+  share = lower == Limits { ..offered, share: lower.share }
+    and offered.share != given.share
+    and lower.share < offered.share
+  freeze or judder or share
+}
+
+spec fn is_below(lower: PrintedMs?, limit: PrintedMs?) -> Bool {
+  lower is some(low) and limit is some(high) and low < high
+}
+
 pub spec fn has_every_arrangement(outcomes: [Outcome]) -> Bool {
   every arrangement: Arrangement {
     any outcome in outcomes { outcome.trial.arrangement == arrangement }
