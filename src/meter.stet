@@ -16,7 +16,7 @@ pub data Reading {
   judder: Ticks,        // The mean change in delay from one shown frame to the next.
 } where 0 <= repeats < refreshes
 
-// The two measurements that decide the recommendation, as NOTES.md defines them.
+// The measurements that decide the recommendation.
 pub spec fn measures(reading: Reading, showings: [Showing], period: Period) -> Bool {
   if showings.size == 0 { return false }
 
@@ -26,6 +26,25 @@ pub spec fn measures(reading: Reading, showings: [Showing], period: Period) -> B
   reading.mean_delay == showings.sum(showing => delay_of(showing)) / showings.size
     and reading.refreshes == refreshes.size
     and reading.repeats == refreshes.count(refresh => not with_new_frame.has(refresh))
+    and reading.longest_hold == max(longest_gap_of(showings), period)
+    and reading.judder == total_change_of(showings) / max(showings.size - 1, 1)
+}
+
+// The longest time from one frame's appearance to the next.
+spec fn longest_gap_of(showings: [Showing]) -> Int {
+  claim every later in 1..showings.size { showings[later].at - showings[later - 1].at <= result }
+
+  last = showings.size - 1
+  if last <= 0 { return 0 }
+  max(longest_gap_of(showings[..last]), showings[last].at - showings[last - 1].at)
+}
+
+// The changes in delay from each frame to the next, up or down, added together.
+spec fn total_change_of(showings: [Showing]) -> Int {
+  last = showings.size - 1
+  if last <= 0 { return 0 }
+  change = delay_of(showings[last]) - delay_of(showings[last - 1])
+  total_change_of(showings[..last]) + max(change, -change)
 }
 
 pub type Meter {
@@ -48,6 +67,8 @@ pub type Meter {
   // The running figures are those of the frames that appeared.
   claim @frames == @showings.size
   claim @total_delay == @showings.sum(showing => delay_of(showing))
+  claim @longest_gap == longest_gap_of(@showings) and @total_change == total_change_of(@showings)
+  claim if @showings.last() is some(latest) { @last_delay == delay_of(latest) }
   claim if @showings.size > 0 {
     @first_shown_at == @showings[0].at and @last_shown_at == @showings[@showings.size - 1].at
   }
