@@ -38,11 +38,72 @@ A recording has one drawing time on each line, in milliseconds, and `#` begins a
 long each frame took to draw, without any wait for the display. With no file, it reads standard
 input. Ten million frames take about two seconds, and aren't kept in memory.
 
-`--limit` is the percentage of refreshes that may repeat a frame, 2 by default. `--help` lists the
-other options, for the refresh rate, the viewport's size, the queue's length and the prediction.
+`--help` lists the options, for the limits, the search, the refresh rate, the viewport's size, the
+queue's length and the prediction.
 
-It exits with 0 if it recommends an arrangement, 1 if none meets the limit, 2 for a bad option or
+It exits with 0 if it recommends an arrangement, 1 if none meets the limits, 2 for a bad option or
 recording, and 3 if the report couldn't be written.
+
+## Limits
+- `--limit PERCENT` is the share of refreshes that may repeat a frame, 2 by default.
+- `--max-freeze MS` and `--max-judder MS` are off unless given. They take 0 to 3600000, with two
+  decimals at most.
+
+A figure meets its limit if, as printed, it's no greater. Of the trials that meet all the limits,
+the one with the lowest mean delay is recommended. If none does, the report offers the limits that
+the smoothest needs raised. That's the one that needs the least freeze, then the least judder, then
+the least share of repeats. Ties go to the lowest mean delay, fewest buffers, first arrangement,
+shortest history and smallest margin. If it needs more than 3600000 ms, the report says so instead.
+
+**The mailbox's shorter replay can overstate its share.** `--limit` is a share of each trial's own
+refreshes. A mailbox never waits, so it gets through a recording in fewer of them, and the same
+hitches are a larger share. That's unfair to it if your hitches come by the clock, as autosaves do.
+
+## Searching for settings
+`--search` tries each arrangement with every combination of the settings that it uses, which makes
+105 trials. A setting that you give is fixed at your value.
+
+| Setting | Values in a search | Default otherwise |
+|-|-|-|
+| `--queue` | 3, 4, 5 | 3 |
+| `--history` | 1, 3, 10, 30, 100 | 30 |
+| `--margin` | 0, 0.5, 1, 2, 4 | 1 |
+
+    tmp/framequeue examples/sculpt.txt --search --max-freeze 40 --max-judder 1
+
+Each row shows its arrangement's best trial, and the last line gives the settings to use:
+
+    Recording: 400 frames, drawn in 5.32 ms on average
+    Display: 60 Hz (a refresh every 16.67 ms), 1920x1080, 4 bytes a pixel
+
+    arrangement                   delay     worst    freeze   judder   repeated   limit
+    double buffer              16.88 ms  33.33 ms  33.33 ms  0.42 ms  5 (1.24%)     met
+    queue                      33.20 ms  33.33 ms  16.67 ms  0.20 ms  0 (0.00%)     met
+    mailbox                     8.23 ms  27.82 ms  33.33 ms  2.79 ms  1 (0.79%)  missed
+    double buffer, late start   7.35 ms  25.19 ms  33.33 ms  0.84 ms  5 (1.24%)     met
+    queue, late start           7.35 ms  25.19 ms  33.33 ms  0.84 ms  5 (1.24%)     met
+
+    arrangement                shown  discarded  pending  buffers    memory  history  margin
+    double buffer                400          0        0        2  15.8 MiB        -       -
+    queue                        399          0        1        3  23.7 MiB        -       -
+    mailbox                      127        273        0        3  23.7 MiB        -       -
+    double buffer, late start    400          0        0        2  15.8 MiB        1       2
+    queue, late start            400          0        0        3  23.7 MiB        1       2
+
+    delay     from reading the pen to showing the frame: the mean, and then the worst
+    freeze    the longest that one frame stayed on screen
+    judder    the mean change in delay from one shown frame to the next
+    repeated  refreshes that showed no new frame
+
+    Recommended: double buffer, late start
+    Its delay of 7.35 ms is the lowest with at most 2.00% of refreshes repeated and 40.00 ms of freeze and 1.00 ms of judder.
+    Settings: --history 1 --margin 2
+
+**These settings are fitted to that one recording.** They may only just meet your limits on it, and
+miss them on the next. Try them on another recording, without `--search`, before you rely on them.
+
+A search reads its input once, and its memory doesn't grow with the recording. An hour's 216,000
+frames take about a second.
 
 ## The arrangements
 - **Double buffer:** one buffer is on screen, and the next frame begins when the other is free.
@@ -55,7 +116,7 @@ recording, and 3 if the report couldn't be written.
 The pen is read as a frame begins. The delay leaves out the tablet's and the panel's own lag.
 
 ## How it's checked
-**Proved,** for every recording and every arrangement:
+**Proved,** for every recording and every trial:
 - **Buffers.** A buffer is free whenever a frame begins. It's never drawn into while it holds a
   waiting frame, or between the refresh that puts it on screen and the one that takes it off.
 - **When frames appear.** They appear in order, only at refreshes, one at most at each, and no
@@ -64,18 +125,20 @@ The pen is read as a frame begins. The delay leaves out the tablet's and the pan
 - **When frames begin.** Without a late start, a frame begins as soon as the one before it is
   finished and a buffer is free.
 - **Late starts.** A prediction runs from the fastest to the slowest of the latest frames that were
-  already drawn, with the margin added to the slowest. If a frame's time is within it, the frame
-  gets the same refresh as it would have by beginning at once. If it began any later, the slowest
-  predicted time would miss the refresh that it aims for. This covers a frame's own wait, which can
-  still cost a later frame its refresh (see NOTES.md).
-- **Counts.** The results have one outcome for each arrangement, whose shown, discarded and pending
-  frames add up to the frames that were read.
+  already drawn, by the trial's own history, with its own margin added to the slowest. If a frame's
+  time is within it, the frame gets the same refresh as it would have by beginning at once. If it
+  began any later, the slowest predicted time would miss the refresh that it aims for. This covers a
+  frame's own wait, which can still cost a later frame its refresh (see NOTES.md).
+- **Counts.** The results have one outcome for each trial, whose shown, discarded and pending frames
+  add up to the frames that were read.
 - **Measurements.** The frames that count as shown are the ones that appeared. The mean delay is
   their mean, rounded down to a trillionth of a refresh. The repeats are the refreshes with no new
-  frame, from the first of those frames to the last.
-- **The recommendation.** It's chosen from all the outcomes, it meets the limit, and nothing else
-  that meets it has a lower mean delay. There's one whenever any arrangement meets the limit.
-  Otherwise, the smoothest arrangement's share is the lowest limit that would be met.
+  frame, from the first of those frames to the last. The freeze is the longest time from one's
+  appearance to the next, and at least one refresh. The judder is the mean change in their delay.
+- **The recommendation.** The best trial is chosen from all the outcomes. If any trial meets all
+  the limits then the best one does, and nothing else that meets them has a lower mean delay.
+- **The offer.** With the limits that the best trial needs, that same trial is the best, and meets
+  them. If any one that was raised is lowered, no trial meets them.
 - **No partial report.** A report is only written once the input has been read to its end with no
   line refused. It covers as many frames as there were times parsed, and each frame was replayed
   with the time that had just been parsed. Only that report or the help goes to standard output.
@@ -87,11 +150,14 @@ the report is written from. Tests cover the rest:
 - That every line reaches the parser, what a line means, and that a good recording is accepted.
 - That the options reach the replay, the refresh rate among them, and each arrangement's number of
   buffers and way of using them.
-- The worst delay, the freeze, the judder and the mean drawing time. Whole results are compared with
-  a separate model that steps through every tick of a clock.
-- How ties are broken, the memory figures, the exit codes and the report's text, including that the
-  limit it offers is the smoothest arrangement's share.
+- The worst delay and the mean drawing time. Whole results are compared with a separate model that
+  steps through every tick of a clock.
+- That a search tries every combination and keeps the settings that were given. That each row is its
+  arrangement's best trial, and has the figures that its settings give without a search.
+- The order in which limits and ties rank, the memory figures, the exit codes and the report's text.
+  That includes recommending the best trial just when it meets the limits, and otherwise printing
+  the ones that it needs.
 
-**Checked as it runs:** that no arithmetic overflows. An overflow would stop the program with no
-report, and the proofs are about the runs that have none. A script tries the longest replay that's
-allowed.
+**Checked as it runs:** that no arithmetic overflows, and that each late start finds the forecast
+for its history. A failure would stop the program with no report, and the proofs are about the runs
+that have none. A script tries the longest replay that's allowed.
