@@ -35,8 +35,8 @@
   With 400 frames of 17 ms at 60 Hz, the queue repeats 1.72%, and the late queue 19.84%.
 - The first frame has no prediction, so it begins at once.
 - Drawing times are read to the nearest nanosecond. Refresh n comes after exactly n / rate seconds.
-- Mean delays are compared to a trillionth of a refresh, though they're printed to 0.01 ms. The worst
-  delay decides nothing.
+- Mean delays are compared to a trillionth of a refresh, though they're printed to 0.01 ms.
+  The worst delay decides nothing.
 - Freeze and judder are printed to the nearest 0.01 ms, with a half rounded up, and it's the printed
   figure that has to meet a limit.
 - A share that's exactly at the limit meets it. Shares are printed rounded up, so that one which
