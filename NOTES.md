@@ -1,19 +1,19 @@
 # Notes
 
 ## Open questions
-- **What if the smoothest trial needs more than 3600000 ms of freeze or judder?** The options stop
-  there, but an offer has to work when it's run again. A frame of about an hour can need more: six
-  frames of 3600000 ms at 59.999 Hz freeze every trial for 3600010.00 ms. For now, no limits are
-  offered then, and the report says `The smoothest needs more than --max-freeze allows: queue`.
-  Letting the options go a little higher would remove the case.
+- **Which trial does a search's row show, if only its shorter queues fit `--max-memory`?** The
+  tables are to "keep their five rows and their figures", but a row is also its arrangement's best
+  trial. For now, it's the best one that fits, so its figures can differ from those without the
+  option. Otherwise a report could call the queue `too big` and then recommend the queue, with
+  figures that are in no row. If none of an arrangement's trials fits, its row keeps its figures.
 
 ## Rules that must always hold
 1. A buffer is never drawn into while it's on screen, or while it holds a frame that's waiting.
 2. Frames never appear out of order, or before they're finished. A refresh shows one new frame at
    most.
 3. Every recorded frame is counted exactly once per trial: as shown, discarded or pending.
-4. The recommendation meets all my limits, and no trial that meets them has a lower mean delay. If
-   any trial meets them, I get a recommendation, and otherwise I get none.
+4. The recommendation meets all my limits, memory among them, and no trial that meets them has a
+   lower mean delay. If any trial meets them, I get a recommendation, and otherwise I get none.
 5. A late start is planned only from frames that were already drawn, and it doesn't cost the frame
    that waits its refresh, unless that frame's time was outside the prediction.
 6. A recording that can't be understood is refused. I never get a report on a part of it.
@@ -21,6 +21,9 @@
    of them gets no recommendation.
 8. Every row of a search has exactly the figures that I get for that arrangement by running its
    settings without `--search`. Rules 1, 2, 3 and 5 hold for every trial.
+9. I'm never recommended a trial that doesn't fit in `--max-memory`. The smoothest trial fits too,
+   and I'm never offered more memory.
+10. If every trial fits, `--max-memory` changes nothing but the closing sentence.
 
 ## Other rules
 - Events at one instant happen in this order: a frame finishes, the display refreshes, a frame
@@ -41,7 +44,11 @@
   figure that has to meet a limit.
 - A share that's exactly at the limit meets it. Shares are printed rounded up, so that one which
   misses never looks as if it met it.
-- Memory is the color buffers alone: buffers x width x height x bytes in a pixel.
+- Memory is the color buffers alone: buffers x width x height x bytes in a pixel. It's printed to
+  the nearest 0.1 MiB, with a half rounded up.
+- If two buffers don't fit in `--max-memory`, that's reported before the recording is read.
+- If the smoothest trial needs more than 3600000 ms of freeze or judder, no limits are offered. The
+  report says `The smoothest needs more than --max-freeze allows: queue`, or names `--max-judder`.
 - A drawing time is from 0 to an hour, and a replay can last as many refreshes as 100 years have at
   10,000 Hz, so that no count overflows. Anything beyond those is refused, and so is a recording
   with no frames.
