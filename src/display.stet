@@ -2,7 +2,10 @@
 import ./swap_chain { BufferCount }
 import ./units { DrawTime, PrintedMs, RecordedTime, Ticks, rounded_ms, second, ticks_per_refresh }
 
+pub const mebibyte = 1024 * 1024
+
 pub type Thousandths = Decimal(3)
+pub type PrintedMib = Decimal(1)  // Mebibytes, as a report gives them.
 
 pub type Hertz = Thousandths where 1 <= it <= 10_000
 pub type Pixels = Int where 1 <= it <= 1_000_000
@@ -28,6 +31,11 @@ pub fn Display.memory(self, buffers: BufferCount) -> Int {
   buffers * @width * @height * @pixel_bytes
 }
 
+// The figure that's printed for their memory: the nearest tenth, with a half rounded up.
+pub fn Display.printed_memory(self, buffers: BufferCount) -> PrintedMib {
+  PrintedMib.units((@memory(buffers) * 10 + mebibyte / 2) / mebibyte)
+}
+
 test "a period is the inverse of the rate" {
   display = Display { hz: 60, width: 1920, height: 1080, pixel_bytes: 4 }
   expect display.nanoseconds(ticks_per_refresh) == 16_666_666
@@ -35,4 +43,10 @@ test "a period is the inverse of the rate" {
   expect Display { ..display, hz: 1 }.nanoseconds(ticks_per_refresh) == second
   expect display.ticks(second) == 60 * ticks_per_refresh
   expect display.memory(3) == 24_883_200
+}
+
+test "half of a tenth of a mebibyte is rounded up" {
+  display = Display { hz: 60, width: mebibyte / 8, height: 1, pixel_bytes: 1 }
+  expect display.printed_memory(2) == 0.3
+  expect Display { ..display, width: display.width - 1 }.printed_memory(2) == 0.2
 }

@@ -72,7 +72,7 @@ fn frames_table(outcomes: [Outcome], display: Display, is_search: Bool) -> Text 
       "{outcome.discarded}",
       "{outcome.pending}",
       "{outcome.trial.buffers}",
-      mebibytes_text(display.memory(outcome.trial.buffers)),
+      "{display.printed_memory(outcome.trial.buffers)} MiB",
     ]
 
     if is_search { cells + late_start_cells(outcome.trial, display) } else { cells }
@@ -150,5 +150,3 @@ fn time_text(time: Ticks, display: Display) -> Text { "{display.printed(time)} m
 fn margin_text(margin: Ticks, display: Display) -> Text {
   Milliseconds.units(display.nanoseconds(margin)).text().without_trailing_zeros()
 }
-
-fn mebibytes_text(bytes: Int) -> Text { "{(F64(bytes) / 1_048_576.0).to_fixed(1)} MiB" }
