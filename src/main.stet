@@ -4,7 +4,7 @@ import io
 import ./comparison { Comparison, TooLong }
 import ./display { Display, Hertz, PixelBytes, Pixels }
 import ./forecast { History }
-import ./recommend { Limit, Limits, TimeLimit }
+import ./recommend { Limit, Limits, MemoryLimit, TimeLimit }
 import ./recording
 import ./report
 import ./search { Margin, QueueBuffers }
@@ -17,6 +17,7 @@ data Options {
   limit: Limit = 2,  // the share of refreshes that may repeat a frame
   max_freeze: TimeLimit?,  // the longest that a frame may stay on screen (off by default)
   max_judder: TimeLimit?,  // the most that the delay may change, on average (off by default)
+  max_memory: MemoryLimit?,  // the most memory that the buffers may take (off by default)
   hz: Hertz = 60,  // the display's refresh rate
   search: Bool,  // find the best --queue, --history and --margin, keeping any that are given
   queue: QueueBuffers?,  // buffers in the longer queue, counting the one on screen (3 by default)
@@ -32,6 +33,7 @@ Options is cli.Cli {
   limit as "--limit PERCENT",
   max_freeze as "--max-freeze MS",
   max_judder as "--max-judder MS",
+  max_memory as "--max-memory MIB",
   margin as "--margin MS"
 }
 
@@ -99,6 +101,18 @@ fn main() -> u8 {
     pixel_bytes: options.pixel_bytes,
   }
 
+  limits = Limits {
+    freeze: options.max_freeze,
+    judder: options.max_judder,
+    share: options.limit,
+    memory: options.max_memory,
+  }
+
+  if not recommend.fits(2, limits, display) {
+    least = display.printed_memory(2)
+    return io.report(2, "framequeue: --max-memory is too small: two buffers take {least} MiB")
+  }
+
   choices = if options.search { search.searched } else { search.defaults }
   trials = choices.fixing(options.queue, options.history, options.margin).trials(display)
   var comparison = Comparison(trials, ticks_per_refresh)
@@ -113,7 +127,6 @@ fn main() -> u8 {
   results =
     comparison.finish() else return io.report(2, "framequeue: the recording has no drawing times")
 
-  limits = Limits { freeze: options.max_freeze, judder: options.max_judder, share: options.limit }
   best = recommend.best(results.outcomes, limits, display)
   io.write_stdout(report.text(results, display, limits, best, options.search)) catch e {
     return io.report(3, "framequeue: the report was lost: {e}")

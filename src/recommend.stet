@@ -1,7 +1,8 @@
-// Ranks outcomes, given limits on how smooth they have to be.
-import ./display { Display }
+// Ranks outcomes, given limits on how smooth they have to be and how much memory they may take.
+import ./display { Display, PrintedMib }
 import ./meter { Reading }
 import ./replay { Outcome }
+import ./swap_chain { BufferCount }
 import ./trial { Arrangement }
 import ./units { PrintedMs, Ticks }
 
@@ -10,11 +11,17 @@ pub type Limit = Percent where 0 <= it <= 100
 
 pub const max_time_limit: PrintedMs = 3_600_000
 pub type TimeLimit = PrintedMs where 0 <= it <= max_time_limit
+pub type MemoryLimit = PrintedMib where 0 <= it <= 1_000_000
 
 // A limit that's none isn't in force.
-pub data Limits { freeze: PrintedMs? = none, judder: PrintedMs? = none, share: Limit }
+pub data Limits {
+  freeze: PrintedMs? = none,
+  judder: PrintedMs? = none,
+  share: Limit,
+  memory: MemoryLimit? = none,
+}
 
-// The limits in the user's own terms, with none of the code's rounding.
+// The limits on smoothness in the user's own terms, with none of the code's rounding.
 spec fn is_within(seen: Reading, limits: Limits, display: Display) -> Bool {
   time_is_within(seen.longest_hold, limits.freeze, display)
     and time_is_within(seen.judder, limits.judder, display)
@@ -39,7 +46,7 @@ pub fn repeated_share(seen: Reading) -> Percent {
   Percent.units((seen.repeats * 10_000).ceil_div(seen.refreshes))
 }
 
-// The limits in force, each raised to the printed figure if that's greater.
+// The limits in force, each raised to the printed figure if that's greater. Memory is never raised.
 pub fn needs(seen: Reading, limits: Limits, display: Display) -> Limits {
   claim is_within(seen, result, display)
 
@@ -47,17 +54,25 @@ pub fn needs(seen: Reading, limits: Limits, display: Display) -> Limits {
     freeze: limits.freeze.map(limit => max(limit, display.printed(seen.longest_hold))),
     judder: limits.judder.map(limit => max(limit, display.printed(seen.judder))),
     share: max(limits.share, repeated_share(seen)),
+    memory: limits.memory,
   }
 }
 
+// Whether it's smooth enough. Memory is judged by `fits`.
 pub fn meets(seen: Reading, limits: Limits, display: Display) -> Bool {
   claim result == is_within(seen, limits, display)
 
   needs(seen, limits, display) == limits
 }
 
+pub fn fits(buffers: BufferCount, limits: Limits, display: Display) -> Bool {
+  most = limits.memory else return true
+  display.printed_memory(buffers) <= most
+}
+
 // The least of these is the best. They're compared a field at a time.
 data Rank {
+  is_too_big: Bool,
   freeze: PrintedMs,
   judder: PrintedMs,
   share: Percent,
@@ -74,6 +89,7 @@ fn rank(outcome: Outcome, limits: Limits, display: Display) -> Rank {
   // All outcomes tie on a limit that isn't in force.
   needed = needs(outcome.seen, limits, display)
   Rank {
+    is_too_big: not fits(outcome.trial.buffers, limits, display),
     freeze: needed.freeze else 0,
     judder: needed.judder else 0,
     share: needed.share,
@@ -85,7 +101,8 @@ fn rank(outcome: Outcome, limits: Limits, display: Display) -> Rank {
   }
 }
 
-// This is the recommendation if it meets the limits, and otherwise it's the smoothest.
+// This is the recommendation if it meets the limits, and otherwise it's the smoothest that fits.
+// If nothing fits, as in a row that's too big, it's the best regardless of memory.
 pub fn best(outcomes: [Outcome], limits: Limits, display: Display) -> Outcome {
   proved require not outcomes.is_empty()
 

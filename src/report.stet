@@ -2,7 +2,7 @@
 import unicode { Align }
 import ./comparison { Results }
 import ./display { Display }
-import ./recommend { Limits, max_time_limit, meets, needs, repeated_share }
+import ./recommend { Limits, fits, max_time_limit, meets, needs, repeated_share }
 import ./replay { Outcome }
 import ./trial { Trial }
 import ./units { Milliseconds, Ticks, ticks_per_refresh }
@@ -57,9 +57,14 @@ fn smoothness_table(outcomes: [Outcome], display: Display, limits: Limits) -> Te
       time_text(seen.longest_hold, display),
       time_text(seen.judder, display),
       "{seen.repeats} ({repeated_share(seen)}%)",
-      if meets(seen, limits, display) { "met" } else { "missed" },
+      verdict(outcome, display, limits),
     ]
   })
+}
+
+fn verdict(outcome: Outcome, display: Display, limits: Limits) -> Text {
+  if not fits(outcome.trial.buffers, limits, display) { return "too big" }
+  if meets(outcome.seen, limits, display) { "met" } else { "missed" }
 }
 
 fn frames_table(outcomes: [Outcome], display: Display, is_search: Bool) -> Text {
@@ -100,6 +105,7 @@ fn limits_text(limits: Limits) -> Text {
   var words = "at most {limits.share}% of refreshes repeated"
   if limits.freeze is some(freeze) { words += " and {freeze} ms of freeze" }
   if limits.judder is some(judder) { words += " and {judder} ms of judder" }
+  if limits.memory is some(memory) { words += " and {memory} MiB of memory" }
 
   words
 }
