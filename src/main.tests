@@ -504,6 +504,9 @@ test "the help has the new options, and every default" with scenarios {
   })
 }
 
+// At the default size, this runs from room for two buffers to room for five.
+type SomeMib = Int where 16 <= it <= 40
+
 // The words of an arrangement's rows, in both of a report's tables.
 fn row_words(report: Str, at: Int) -> List<Text> {
   lines = report.lines()
@@ -513,10 +516,13 @@ fn row_words(report: Str, at: Int) -> List<Text> {
 test "a search's rows are the ones that their settings give without a search" (
   times: List<ShortMs>,
   judder: ShortMs,
+  memory: SomeMib?,
 ) with scenarios {
   with_tool(() => {
     input = "4\n" + times.map(time => "{time}\n").join("")
-    options = "--hz 59.94 --max-freeze 20 --max-judder {judder}"
+    var options = "--hz 59.94 --max-freeze 20 --max-judder {judder}"
+    if memory is some(mib) { options += " --max-memory {mib}" }
+
     searched = run_command("--search {options}", input: input).stdout
     for at in 0..5 {
       row = row_words(searched, at)
@@ -536,6 +542,7 @@ test "offered limits recommend the same trial, and none of them can be lower" (
   is_search: Bool,
   freeze: ShortMs?,
   judder: ShortMs?,
+  memory: SomeMib?,
 ) with scenarios {
   with_tool(() => {
     // No trial can hide the second frame's hitch.
@@ -544,6 +551,7 @@ test "offered limits recommend the same trial, and none of them can be lower" (
     if is_search { options += " --search" }
     if freeze is some(ms) { options += " --max-freeze {3 * ms}" }
     if judder is some(ms) { options += " --max-judder {ms}" }
+    if memory is some(mib) { options += " --max-memory {mib}" }
 
     missed = run_command(options, input: input).stdout
     (_, some(ending)) = missed.cut_text("The smoothest needs ") else panic("limits are offered")
@@ -792,5 +800,49 @@ test "a limit on memory is from 0 to 1000000, with one decimal" with scenarios {
     expect run_command("in --max-memory 1000000.1") == out_of_range
     expect run_command("--max-memory 20.05", input: "5\n5\n")
       == refusal("--max-memory has to be a number with at most 1 decimal places (see --help)")
+  })
+}
+
+// Each buffer that's added to the queue hides one more refresh of this hitch, at 100 Hz.
+const long_hitch = "2\n2\n2\n2\n2\n2\n55\n2\n2\n2\n2\n2\n"
+
+test "the offer is for the smoothest trial that fits" with scenarios {
+  with_tool(() => {
+    for (memory, exit_code, ending) in [
+      ("39.6", 0, " and 39.6 MiB of memory.\nSettings: --queue 5\n"),
+      ("39.5", 1, "needs --limit 23.08: queue\nSettings: --queue 4\n"),
+      ("23.7", 1, "needs --limit 26.67: queue\nSettings: --queue 3\n"),
+      ("23.6", 1, "--limit 29.42: double buffer, late start\nSettings: --history 1 --margin 4\n"),
+    ] {
+      run = run_command("--search --hz 100 --limit 20 --max-memory {memory}", input: long_hitch)
+      expect run.exit_code == exit_code and run.stdout.ends_with(ending)
+    }
+  })
+}
+
+test "a search's row is the best trial that fits, and keeps its figures if none does"
+    with scenarios {
+  with_tool(() => {
+    for (memory, row) in [
+      ("31.6", "queue 27.20 ms 60.00 ms 40.00 ms 12.22 ms 3 (23.08%) missed"),
+      ("23.6", "queue 29.56 ms 60.00 ms 30.00 ms 12.88 ms 2 (18.19%) too big"),
+    ] {
+      run = run_command("--search --hz 100 --limit 20 --max-memory {memory}", input: long_hitch)
+      expect row_words(run.stdout, 1).join(" ").starts_with(row)
+    }
+  })
+}
+
+test "if every trial fits, only the closing sentence changes" (
+  times: List<ShortMs>,
+  is_search: Bool,
+) with scenarios {
+  with_tool(() => {
+    input = "4\n" + times.map(time => "{time}\n").join("")
+    (options, memory) = if is_search { ("--search", "39.6") } else { ("--queue 3", "23.7") }
+    without = run_command(options, input: input)
+    stdout = without.stdout.replace(" repeated.\n", " repeated and {memory} MiB of memory.\n")
+    expect run_command("{options} --max-memory {memory}", input: input)
+      == CommandResult { ..without, stdout }
   })
 }

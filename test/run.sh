@@ -32,6 +32,12 @@ awk 'BEGIN { for (i = 0; i < 876001; i++) print 3600000 }' > hours
 expect_line 'queue 876001 0 0 16 15625000000.0 MiB'
 expect_line 'Recommended: double buffer'
 
+# The most memory that can be given is too little for that viewport.
+code=0
+"$PROGRAM" $largest --max-memory 1000000 hours > out 2>&1 || code=$?
+test "$code" = 2
+expect_line 'framequeue: --max-memory is too small: two buffers take 1953125000.0 MiB'
+
 # One more frame is refused.
 echo 1 >> hours
 code=0
