@@ -79,6 +79,11 @@ claim before report.text(results, display, limits, best, _) {
     and chosen == best
 }
 
+// The trial that a report recommends, or calls the smoothest, fits in the memory that it states.
+claim before report.text(_, display, limits, best, _) {
+  recommend.has_room_for(best.trial.buffers, limits, display)
+}
+
 spec fn times_read() -> Int {
   recording.parse_line.calls.count(call => call.result is some(some(_)))
 }

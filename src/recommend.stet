@@ -38,6 +38,13 @@ spec fn share_is_within(seen: Reading, limit: Limit) -> Bool {
   seen.repeats * 100 * 100 <= limit.units * seen.refreshes
 }
 
+// Memory is printed as more than its limit once it's 0.05 MiB over.
+pub spec fn has_room_for(buffers: BufferCount, limits: Limits, display: Display) -> Bool {
+  most = limits.memory else return true
+  bytes = buffers * display.width * display.height * display.pixel_bytes
+  bytes * 100 < (most.units * 10 + 5) * 1_048_576
+}
+
 // This rounds up, so it's also the lowest limit that would be met.
 pub fn repeated_share(seen: Reading) -> Percent {
   claim 0 <= result <= 100
@@ -49,6 +56,7 @@ pub fn repeated_share(seen: Reading) -> Percent {
 // The limits in force, each raised to the printed figure if that's greater. Memory is never raised.
 pub fn needs(seen: Reading, limits: Limits, display: Display) -> Limits {
   claim is_within(seen, result, display)
+  claim result.memory == limits.memory
 
   Limits {
     freeze: limits.freeze.map(limit => max(limit, display.printed(seen.longest_hold))),
@@ -66,6 +74,8 @@ pub fn meets(seen: Reading, limits: Limits, display: Display) -> Bool {
 }
 
 pub fn fits(buffers: BufferCount, limits: Limits, display: Display) -> Bool {
+  claim result == has_room_for(buffers, limits, display)
+
   most = limits.memory else return true
   display.printed_memory(buffers) <= most
 }
@@ -108,9 +118,14 @@ pub fn best(outcomes: [Outcome], limits: Limits, display: Display) -> Outcome {
 
   claim outcomes.has(result)
 
-  // If anything meets the limits then this does, with a delay that's no greater.
+  // If anything fits then this does, however smooth the others are.
+  claim has_room_for(result.trial.buffers, limits, display)
+    == any other in outcomes { has_room_for(other.trial.buffers, limits, display) }
+
+  // If anything that fits meets the limits then this does, with a delay that's no greater.
   claim every other in outcomes {
-    if is_within(other.seen, limits, display) {
+    if has_room_for(other.trial.buffers, limits, display)
+        and is_within(other.seen, limits, display) {
       is_within(result.seen, limits, display) and result.seen.mean_delay <= other.seen.mean_delay
     }
   }
@@ -132,14 +147,17 @@ pub proof fn offer_is_met(outcomes: [Outcome], limits: Limits, display: Display)
   }
 }
 
-// Nothing meets those limits if any one that was raised is any lower.
+// Nothing that fits meets those limits if any one that was raised is any lower.
 pub proof fn offer_is_lowest(outcomes: [Outcome], limits: Limits, lower: Limits, display: Display) {
   require not outcomes.is_empty()
 
   claim if best(outcomes, limits, display) returns smoothest
       and needs(smoothest.seen, limits, display) returns offered
       and lowers_one(limits, offered, lower) {
-    every outcome in outcomes { not is_within(outcome.seen, lower, display) }
+    every outcome in outcomes {
+      not (has_room_for(outcome.trial.buffers, lower, display)
+        and is_within(outcome.seen, lower, display))
+    }
   }
 }
 
@@ -158,6 +176,17 @@ spec fn lowers_one(given: Limits, offered: Limits, lower: Limits) -> Bool {
 
 spec fn is_below(lower: PrintedMs?, limit: PrintedMs?) -> Bool {
   lower is some(low) and limit is some(high) and low < high
+}
+
+// A limit on memory that every trial fits doesn't change which is the best.
+pub proof fn ample_memory_changes_nothing(outcomes: [Outcome], limits: Limits, display: Display) {
+  require not outcomes.is_empty()
+  require every outcome in outcomes { has_room_for(outcome.trial.buffers, limits, display) }
+
+  claim if best(outcomes, limits, display) returns limited
+      and best(outcomes, Limits { ..limits, memory: none }, display) returns unlimited {
+    limited.trial == unlimited.trial
+  }
 }
 
 pub spec fn has_every_arrangement(outcomes: [Outcome]) -> Bool {
