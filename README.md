@@ -42,18 +42,26 @@ input. Ten million frames take about two seconds, and aren't kept in memory.
 queue's length and the prediction.
 
 It exits with 0 if it recommends an arrangement, 1 if none meets the limits, 2 for a bad option or
-recording, and 3 if the report couldn't be written.
+recording or too little memory for two buffers, and 3 if the report couldn't be written.
 
 ## Limits
 - `--limit PERCENT` is the share of refreshes that may repeat a frame, 2 by default.
 - `--max-freeze MS` and `--max-judder MS` are off unless given. They take 0 to 3600000, with two
   decimals at most.
+- `--max-memory MIB` is the graphics memory that you can spare for the buffers. It's off unless
+  given, and takes 0 to 1000000, with one decimal at most.
 
 A figure meets its limit if, as printed, it's no greater. Of the trials that meet all the limits,
 the one with the lowest mean delay is recommended. If none does, the report offers the limits that
 the smoothest needs raised. That's the one that needs the least freeze, then the least judder, then
 the least share of repeats. Ties go to the lowest mean delay, fewest buffers, first arrangement,
 shortest history and smallest margin. If it needs more than 3600000 ms, the report says so instead.
+
+Memory is never raised, so the smoothest is chosen from the trials that fit. A row that doesn't fit
+says `too big`, however smooth it is. If even two buffers don't fit, there's no report, and the
+message says what they take. This rules out a mailbox of 189.8 MiB:
+
+    tmp/framequeue examples/sculpt.txt --width 3840 --height 2160 --pixel-bytes 8 --max-memory 150
 
 **The mailbox's shorter replay can overstate its share.** `--limit` is a share of each trial's own
 refreshes. A mailbox never waits, so it gets through a recording in fewer of them, and the same
@@ -99,6 +107,9 @@ Each row shows its arrangement's best trial, and the last line gives the setting
     Its delay of 7.35 ms is the lowest with at most 2.00% of refreshes repeated and 40.00 ms of freeze and 1.00 ms of judder.
     Settings: --history 1 --margin 2
 
+With `--max-memory`, a row shows the best trial that fits, which may have a shorter queue. If none
+of its trials fits, it shows the same one as it does without the option.
+
 **These settings are fitted to that one recording.** They may only just meet your limits on it, and
 miss them on the next. Try them on another recording, without `--search`, before you rely on them.
 
@@ -136,9 +147,12 @@ The pen is read as a frame begins. The delay leaves out the tablet's and the pan
   frame, from the first of those frames to the last. The freeze is the longest time from one's
   appearance to the next, and at least one refresh. The judder is the mean change in their delay.
 - **The recommendation.** The best trial is chosen from all the outcomes. If any trial meets all
-  the limits then the best one does, and nothing else that meets them has a lower mean delay.
+  the limits, memory among them, then the best one does, and nothing else that meets them has a
+  lower mean delay.
 - **The offer.** With the limits that the best trial needs, that same trial is the best, and meets
   them. If any one that was raised is lowered, no trial meets them.
+- **Memory.** Whenever there's a report, its best trial fits, and the limits that it needs have the
+  same memory. If every trial fits, the best is the same one as with no limit on memory.
 - **No partial report.** A report is only written once the input has been read to its end with no
   line refused. It covers as many frames as there were times parsed, and each frame was replayed
   with the time that had just been parsed. Only that report or the help goes to standard output.
@@ -148,8 +162,8 @@ src/timeline.stet defines the rules about time, and `measures` in src/meter.stet
 **Only tested.** The proofs start at the parsed times and the settings, and stop at the values that
 the report is written from. Tests cover the rest:
 - That every line reaches the parser, what a line means, and that a good recording is accepted.
-- That the options reach the replay, the refresh rate among them, and each arrangement's number of
-  buffers and way of using them.
+- That the options reach the limits and the replay, the refresh rate among them, and each
+  arrangement's number of buffers and way of using them.
 - The worst delay and the mean drawing time. Whole results are compared with a separate model that
   steps through every tick of a clock.
 - That a search tries every combination and keeps the settings that were given. That each row is its
@@ -157,6 +171,8 @@ the report is written from. Tests cover the rest:
 - The order in which limits and ties rank, the memory figures, the exit codes and the report's text.
   That includes recommending the best trial just when it meets the limits, and otherwise printing
   the ones that it needs.
+- That `--max-memory` is accepted if two buffers fit, which rows say `too big`, and that only the
+  closing sentence changes if every trial fits.
 
 **Checked as it runs:** that no arithmetic overflows, and that each late start finds the forecast
 for its history. A failure would stop the program with no report, and the proofs are about the runs
