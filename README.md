@@ -127,35 +127,35 @@ frames take about a second.
 The pen is read as a frame begins. The delay leaves out the tablet's and the panel's own lag.
 
 ## How it's checked
+A *trial* is one arrangement with one choice of settings. The *best* trial is the one that a report
+recommends, or else calls the smoothest. A trial *fits* if its memory, rounded to 0.1 MiB, is within
+`--max-memory`.
+
 **Proved,** for every recording and every trial:
-- **Buffers.** A buffer is free whenever a frame begins. It's never drawn into while it holds a
-  waiting frame, or between the refresh that puts it on screen and the one that takes it off.
-- **When frames appear.** They appear in order, only at refreshes, one at most at each, and no
-  earlier than their start plus their drawing time. A frame that appears does so at the first
-  refresh that could show it. Once that refresh has come, it has shown the frame or a newer one.
+- **Buffers.** A buffer is free whenever a frame begins. It's never drawn into while it's on screen,
+  or while it holds a waiting frame.
+- **When frames appear.** They appear in order, only at refreshes, one at most at each, and never
+  before they're finished. The first refresh that could show a frame shows it or a newer one, unless
+  the replay has ended.
 - **When frames begin.** Without a late start, a frame begins as soon as the one before it is
   finished and a buffer is free.
-- **Late starts.** A prediction runs from the fastest to the slowest of the latest frames that were
-  already drawn, by the trial's own history, with its own margin added to the slowest. If a frame's
-  time is within it, the frame gets the same refresh as it would have by beginning at once. If it
-  began any later, the slowest predicted time would miss the refresh that it aims for. This covers a
-  frame's own wait, which can still cost a later frame its refresh (see NOTES.md).
-- **Counts.** The results have one outcome for each trial, whose shown, discarded and pending frames
-  add up to the frames that were read.
-- **Measurements.** The frames that count as shown are the ones that appeared. The mean delay is
-  their mean, rounded down to a trillionth of a refresh. The repeats are the refreshes with no new
-  frame, from the first of those frames to the last. The freeze is the longest time from one's
-  appearance to the next, and at least one refresh. The judder is the mean change in their delay.
-- **The recommendation.** The best trial is chosen from all the outcomes. If any trial meets all
-  the limits, memory among them, then the best one does, and nothing else that meets them has a
-  lower mean delay.
-- **The offer.** With the limits that the best trial needs, that same trial is the best, and meets
-  them. If any one that was raised is lowered, no trial meets them.
-- **Memory.** Whenever there's a report, its best trial fits, and the limits that it needs have the
-  same memory. If every trial fits, the best is the same one as with no limit on memory.
-- **No partial report.** A report is only written once the input has been read to its end with no
-  line refused. It covers as many frames as there were times parsed, and each frame was replayed
-  with the time that had just been parsed. Only that report or the help goes to standard output.
+- **Late starts.** The prediction runs from the fastest of the last `--history` frames to the
+  slowest plus `--margin`. A frame whose time is in that range gets the same refresh as if it had
+  begun at once. If it began any later, the slowest predicted time would miss the refresh that it
+  aims for. Its wait can still cost a later frame its refresh (see NOTES.md).
+- **Counts.** Each trial's shown, discarded and pending frames add up to the frames that were read.
+- **Measurements.** The shown count, mean delay, repeats, freeze and judder are those of the frames
+  that appeared, from the first to the last. The freeze is at least one refresh.
+- **The recommendation.** If any trial meets all the limits, memory among them, then the best one
+  does, and no other that meets them has a lower mean delay.
+- **The offer.** If the limits are raised to what the best trial needs, it's still the best, and
+  meets them. If any one that was raised is then lowered, no trial meets them.
+- **Memory.** The best trial always fits, and an offer never raises the limit on memory. If every
+  trial fits, the best is the same one as with no limit on memory.
+- **The whole input.** A report is only written once the input has been read to its end with no
+  line refused, and it covers every time that was parsed. Only that report or the help goes to
+  standard output. But a recording that was cut short before it was read, even in the middle of a
+  number, gets a report on what's left.
 
 src/timeline.stet defines the rules about time, and `measures` in src/meter.stet the measurements.
 
@@ -174,6 +174,6 @@ the report is written from. Tests cover the rest:
 - That `--max-memory` is accepted if two buffers fit, which rows say `too big`, and that only the
   closing sentence changes if every trial fits.
 
-**Checked as it runs:** that no arithmetic overflows, and that each late start finds the forecast
-for its history. A failure would stop the program with no report, and the proofs are about the runs
-that have none. A script tries the longest replay that's allowed.
+**Checked as it runs:** that no arithmetic overflows, and that each late start has a record of its
+latest frames. If a check failed, the program would stop with no report. The proofs are about the
+runs in which none fails. A script tries the longest replay that's allowed.
