@@ -34,3 +34,47 @@ None of these breaks README.md or NOTES.md, but each could mislead a user.
 These were seen too, and earlier tickets chose them: a first frame of 400 ms passes
 `--max-freeze 20`, buffers of 189.84 MiB fit `--max-memory 189.8`, and 400 frames of 17 ms repeat
 19.84% in the late queue against 1.72% in the plain one.
+
+## 2027-01-07, at 37db90e
+
+**One bug was found.**
+
+### 1. A recording that's saved over while it's read gets a report on parts of both
+**Input.** Two recordings of an hour, each with one frame of a second. The second is copied over the
+first during a search, which takes about a second. On a faster machine, shorten the `sleep`.
+
+    (yes 5.25 | head -n 215999; echo 1000) > take.txt
+    (echo 5.25; echo 1000; yes 5.25 | head -n 215998) > next.txt
+    (sleep 0.4; cp next.txt take.txt) &
+    tmp/main --search --max-freeze 50 take.txt
+
+**Right answer.** A refusal with exit code 2, as a file that's emptied gets, or else the report on
+one whole recording. Rule 6 of NOTES.md says "I never get a report on a part of it". Alone, each
+recording gets no recommendation and exit code 1, and needs 950 or 1000 ms of freeze.
+
+**What it did.** In 10 runs of 10, it exited with 0 and no warning, and recommended `double buffer,
+late start`. Every row said `met`, with a freeze of 16.67 ms. The report is on the start of the old
+recording and the end of the new one, so it has neither slow frame.
+
+The sizes needn't match. 216,000 frames of 5.25 ms, saved over with 300,000 of 9.75 ms and one of
+1000 ms, gave "216,000 frames, drawn in 7.21 ms on average". It happens with `< take.txt` too. Some
+runs are refused by luck, where the join makes a bad line. The last review's "replaced" holds for a
+file that's replaced by `mv`, but not by `cp` or `>`.
+
+### What else was tried
+- 2,000 recordings shaped like real ones (ramps, phases, alternating times, rare long frames), at 24
+  to 240 Hz. Without the newer options, the output was the same as that of 15ce741 and 17c5ff3.
+  6,750 rows of searches, 774 `Settings` lines and 1,003 offers were run again, and each offered
+  limit was lowered by 0.01. All kept rules 7 and 8. The 16 given cases match.
+- About 55 odd command lines and 35 odd spellings of a time. Each was read rightly or refused.
+- Input a byte at a time, from a non-blocking pipe, from a terminal and from the middle of a file.
+  Signals, a reset socket and a terminal that hangs up gave no report on a part.
+- An hour of rising, falling, zero or hour-long times, searched with and without
+  `--history 1000000`. None took over a second.
+
+### For the owner to decide
+1. **Frames that are added to a file while it's read are left out, with no warning.** The last
+   review saw this too. A frame of 400 ms, added during a search of 216,000 frames of 5.25 ms,
+   passes `--max-freeze 50`. Reporting on the file as it first was is fair, but README.md says that
+   the input is "read to its end", and nothing says that a recording was still growing.
+2. **`--help` to a full disk exits with 101,** which README.md doesn't list. A report exits with 3.
