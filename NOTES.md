@@ -1,11 +1,7 @@
 # Notes
 
 ## Open questions
-- **Which trial does a search's row show, if only its shorter queues fit `--max-memory`?** The
-  tables are to "keep their five rows and their figures", but a row is also its arrangement's best
-  trial. For now, it's the best one that fits, so its figures can differ from those without the
-  option. Otherwise a report could call the queue `too big` and then recommend the queue, with
-  figures that are in no row. If none of an arrangement's trials fits, its row keeps its figures.
+None.
 
 ## Rules that must always hold
 1. A buffer is never drawn into while it's on screen, or while it holds a frame that's waiting.
