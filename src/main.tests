@@ -1,5 +1,6 @@
 // These tests run the real main on a simulated machine.
-import server/scenarios { CommandResult, run_command, start_command }
+import sim
+import server/scenarios { CommandResult, run_command, start_command, write_file }
 
 fn with_tool(scene: fn()) {
   scenarios.run(main, autostart: false, files: [("in", "# a stroke\r\n4\r\n\r\n12.5\r\n3")], scene)
@@ -844,5 +845,45 @@ test "if every trial fits, only the closing sentence changes" (
     stdout = without.stdout.replace(" repeated.\n", " repeated and {memory} MiB of memory.\n")
     expect run_command("{options} --max-memory {memory}", input: input)
       == CommandResult { ..without, stdout }
+  })
+}
+
+// The lines are long, so that a few frames take several reads.
+fn padded_recording(times: [Int]) -> Text {
+  times.map(time => "{time}".pad_end(2047) + "\n").join("")
+}
+
+test "a report is on the whole of the file's latest version, whenever and however it changes" (
+  first: List<ShortMs>,
+  second: List<ShortMs>,
+) with scenarios {
+  times: List<Int> = [4, 9, 4] + first.first_items(9).map(time => Int(time))
+  others = second.first_items(12).map(time => Int(time))
+  earlier = padded_recording(times)
+  later = padded_recording(
+    each(others, times + others, times.map(time => time + 1), copy times[..2], List<Int>())
+  )
+
+  with_tool(() => {
+    on_later = run_command("", input: later)
+    for operation in 1..100 {
+      write_file("in", earlier)
+      (run, change) = sim.pause_at_file_operation(
+        operation,
+        1m,
+        () => run_command("in"),
+        _ => write_file("in", later),
+      )
+
+      // The program ended before that operation, so every earlier one has been tried.
+      if change is none {
+        expect operation > 1 and run == run_command("", input: earlier)
+        return
+      }
+
+      expect run == on_later or run == refusal("the recording changed while it was read")
+    }
+
+    panic("a small file takes only a few operations")
   })
 }

@@ -14,6 +14,8 @@ options='--search --max-freeze 50'
 
 named() { exec "$PROGRAM" $options take.txt; }
 redirected() { exec "$PROGRAM" $options < take.txt; }
+writable() { exec "$PROGRAM" $options <> take.txt; }
+partly_read() { { read -r _; exec "$PROGRAM" $options; } < take.txt; }
 
 bytes_read() { sed -n 's/^rchar: //p' "/proc/$pid/io"; }
 
@@ -38,9 +40,27 @@ expect_refusal() {
   [ "$(cat err)" = 'framequeue: the recording changed while it was read' ] || wrong
 }
 
-for way in named redirected; do
+# The report has to be the one that the program gives when nothing is done to the file.
+expect_whole_report() {
+  [ "$code" = 1 ] && [ ! -s err ] && cmp -s out whole || wrong
+}
+
+for way in named redirected writable partly_read; do
   for change in 'cp next.txt take.txt' ': > take.txt' 'echo 400 >> take.txt'; do
     run_during "$way" "$change"
     expect_refusal
   done
+
+  # None of these changes the bytes that are being read.
+  run_during "$way" 'chmod 600 take.txt; ln -f take.txt link; cp next.txt new; mv new take.txt'
+  if [ "$way" = partly_read ]; then from_line=2; else from_line=1; fi
+  tail -n "+$from_line" first.txt | "$PROGRAM" $options > whole || [ $? = 1 ]
+  expect_whole_report
 done
+
+# A named pipe's time changes with each write, but it's read to its end.
+mkfifo pipe
+(echo 4; sleep 0.1; echo 5) > pipe &
+"$PROGRAM" pipe | grep -q '^Recording: 2 frames'
+(echo 4; sleep 0.1; echo 5) > pipe &
+"$PROGRAM" < pipe | grep -q '^Recording: 2 frames'
