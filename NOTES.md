@@ -20,6 +20,9 @@ None.
 9. I'm never recommended a trial that doesn't fit in `--max-memory`. The smoothest trial fits too,
    and I'm never offered more memory.
 10. If every trial fits, `--max-memory` changes nothing but the closing sentence.
+11. I never get a report that mixes two versions of a file, or leaves out what was added while it
+    was read, beyond the limits that README.md gives.
+12. A good recording that nothing changes is never refused as changed.
 
 ## Other rules
 - Events at one instant happen in this order: a frame finishes, the display refreshes, a frame
@@ -50,3 +53,4 @@ None.
   with no frames.
 - Lines end with LF or CR LF. A comment that goes on after a lone CR is refused, since it could be
   hiding frames. Any other separator, such as U+2028, is just part of the comment.
+- If a file changed while it was read and has a bad line too, it's refused as changed.

@@ -44,6 +44,30 @@ queue's length and the prediction.
 It exits with 0 if it recommends an arrangement, 1 if none meets the limits, 2 for a bad option or
 recording or too little memory for two buffers, and 3 if the report couldn't be written.
 
+## A recording that isn't whole
+A file that's saved over, added to, shortened or emptied while it's read is refused, whether it's
+named or redirected with `<`:
+
+    framequeue: the recording changed while it was read
+
+One that's replaced by `mv` gets the report on the whole old recording. Pipes and terminals are read
+to their end.
+
+A change is noticed by the file's size and modification time, from just before it's read to just
+after. So `touch` counts as a change, and these aren't noticed:
+- One that leaves both as they were. That can be so of a `cp -p` from a file with the same size and
+  time, a write through a memory mapping, a write that was already under way, or one within a tick
+  of the disk's clock after the last (a few milliseconds, or 2 s on FAT).
+- One that a network disk hasn't yet heard about from another machine.
+- One to a file that reaches framequeue through a pipe, as from `cat`.
+- On a system with no /dev/stdin, one to a redirected file that was already partly read, or that's
+  open for writing too.
+
+A recorder that's still running isn't noticed either, unless it writes while the file is read. To
+get a report on what it has written so far, pipe in the lines that it has finished:
+
+    head -n "$(wc -l < take.txt)" take.txt | tmp/framequeue
+
 ## Limits
 - `--limit PERCENT` is the share of refreshes that may repeat a frame, 2 by default.
 - `--max-freeze MS` and `--max-judder MS` are off unless given. They take 0 to 3600000, with two
@@ -162,6 +186,7 @@ src/timeline.stet defines the rules about time, and `measures` in src/meter.stet
 **Only tested.** The proofs start at the parsed times and the settings, and stop at the values that
 the report is written from. Tests cover the rest:
 - That every line reaches the parser, what a line means, and that a good recording is accepted.
+- That a file which changes while it's read is refused, and one which doesn't is accepted.
 - That the options reach the limits and the replay, the refresh rate among them, and each
   arrangement's number of buffers and way of using them.
 - The worst delay and the mean drawing time. Whole results are compared with a separate model that

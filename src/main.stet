@@ -1,6 +1,7 @@
 // The command. This is the only module that reads or prints anything.
 import cli
 import io
+import system { FileTime }
 import ./comparison { Comparison, TooLong }
 import ./display { Display, Hertz, PixelBytes, Pixels }
 import ./forecast { History }
@@ -38,6 +39,7 @@ Options is cli.Cli {
 }
 
 type Refused { line_number: Int, reason: recording.BadLine }
+type Changed {}
 
 // There's no report on part of a recording: it's written only once all of the input has been read,
 // with every line understood and no frame refused.
@@ -88,13 +90,38 @@ spec fn times_read() -> Int {
   recording.parse_line.calls.count(call => call.result is some(some(_)))
 }
 
+// Returns the input's size and when it was last written, or none for a pipe or a terminal. It asks
+// about the open file and not its name, since one that's replaced by mv is still read whole.
+fn version_of(opened: io.File?) -> (Int, FileTime)? {
+  // Standard input may be a file even though it can't be opened as one, as when a script has read
+  // its first line. If the system won't say, it's read like a pipe.
+  stat = if opened is some(file) {
+    file.stat()
+  } else {
+    try (io.stat("/dev/stdin") catch _ { none })
+  }
+
+  if stat.kind is :file { (stat.size, stat.modified) } else { none }
+}
+
 fn each_draw_time<E>(file: cli.FileOrDash?, handle: fn(RecordedTime) fails E) {
+  opened: io.File? = if file?.path() is some(path) { io.open(path) } else { io.open_stdin() }
+
+  // This has to come first, since a reader stops at the size that the file had when it was made.
+  version = version_of(opened)
+  input = if opened is some(source) { source.reader() } else { io.stdin() }
   var line_number = 0
-  io.reader_or_stdin(file?.path()).each_line(line => {
+  input.each_line(line => {
     line_number += 1
     parsed = recording.parse_line(line) catch reason { fail Refused { line_number, reason } }
     if parsed is some(time) { handle(time) }
-  })
+  }) catch e {
+    // A change can cause any other failure, as by making a bad line or shortening the file.
+    if version_of(opened) != version { fail Changed {} }
+    fail e
+  }
+
+  if version_of(opened) != version { fail Changed {} }
 }
 
 fn main() -> u8 {
@@ -124,6 +151,7 @@ fn main() -> u8 {
   each_draw_time(options.file, time => comparison.add(display.ticks(time))) catch e {
     return match e {
       Refused(bad) => io.report(2, "framequeue: line {bad.line_number}: {bad.reason.message}")
+      Changed(_) => io.report(2, "framequeue: the recording changed while it was read")
       TooLong(_) => io.report(2, "framequeue: the replay would last over 100 years")
       io.Error(reason) => io.report(2, "framequeue: {reason}")
     }
