@@ -186,6 +186,10 @@ test "a report that can't be written is an error" with scenarios {
     process = start_command("in")
     process.close_output()
     expect process.wait_for_exit(1m) == 3
+
+    // There's no report to warn about, though the last line has no ending.
+    expect process.stderr().starts_with("framequeue: the report was lost: ")
+    expect process.stderr().lines().size == 1
   })
 }
 
@@ -1033,5 +1037,30 @@ test "a refusal comes with no warning" with scenarios {
   with_tool(() => {
     expect run_command("", input: "5\n5\n4e")
       == refusal("line 3: expected one drawing time in milliseconds, such as 4.25")
+  })
+}
+
+test "wherever a recording is cut, a report is warned about just if a line is unfinished"
+    with scenarios {
+  whole = "\u{feff}# é\n4\r\n\n \t\r\n12.5 # a\r\n4e1\n  \n400\n".bytes
+  cut = whole[..each(0..=whole.size)]
+  is_unfinished = not cut.ends_with("\n")
+  with_tool(() => {
+    finished = run_command("", input: concat([cut, "\n"]))
+    is_reported = finished.exit_code != 2
+    if is_reported { expect finished.stderr == "" }
+    stderr = if is_reported and is_unfinished { cut_warning } else { finished.stderr }
+
+    write_file("in", cut)
+    expect run_command("in") == CommandResult { ..finished, stderr }
+    expect run_command("", input: cut) == CommandResult { ..finished, stderr }
+  })
+}
+
+test "a byte-order mark is skipped, but only at the start" with scenarios {
+  with_tool(() => {
+    expect run_command("", input: "\u{feff}4\n5\n") == run_command("", input: "4\n5\n")
+    expect run_command("", input: "4\n\u{feff}5\n")
+      == refusal("line 2: expected one drawing time in milliseconds, such as 4.25")
   })
 }
