@@ -23,6 +23,7 @@ None.
 11. I never get a report that mixes two versions of a file, or leaves out what was added while it
     was read, beyond the limits that README.md gives.
 12. A good recording that nothing changes is never refused as changed.
+13. The warning about a missing line ending never alters the report or the exit code.
 
 ## Other rules
 - Events at one instant happen in this order: a frame finishes, the display refreshes, a frame
@@ -54,3 +55,4 @@ None.
 - Lines end with LF or CR LF. A comment that goes on after a lone CR is refused, since it could be
   hiding frames. Any other separator, such as U+2028, is just part of the comment.
 - If a file changed while it was read and has a bad line too, it's refused as changed.
+- The warning about a missing line ending follows the report, and isn't given if that was lost.

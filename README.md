@@ -68,6 +68,13 @@ get a report on what it has written so far, pipe in the lines that it has finish
 
     head -n "$(wc -l < take.txt)" take.txt | tmp/framequeue
 
+If a recording gets a report and its last byte isn't LF, this goes to standard error:
+
+    framequeue: warning: the last line has no line ending, so the recording may be cut short
+
+The last line still counts, and the report and the exit code are the same. A cut between lines isn't
+noticed.
+
 ## Limits
 - `--limit PERCENT` is the share of refreshes that may repeat a frame, 2 by default.
 - `--max-freeze MS` and `--max-judder MS` are off unless given. They take 0 to 3600000, with two
@@ -178,8 +185,8 @@ recommends, or else calls the smoothest. A trial *fits* if its memory, rounded t
   trial fits, the best is the same one as with no limit on memory.
 - **The whole input.** A report is only written once the input has been read to its end with no
   line refused, and it covers every time that was parsed. Only that report or the help goes to
-  standard output. But a recording that was cut short before it was read, even in the middle of a
-  number, gets a report on what's left.
+  standard output. But a recording that was cut short before it was read gets a report on what's
+  left.
 
 src/timeline.stet defines the rules about time, and `measures` in src/meter.stet the measurements.
 
@@ -187,6 +194,7 @@ src/timeline.stet defines the rules about time, and `measures` in src/meter.stet
 the report is written from. Tests cover the rest:
 - That every line reaches the parser, what a line means, and that a good recording is accepted.
 - That a file which changes while it's read is refused, and one which doesn't is accepted.
+- The warning about a missing line ending, and that it changes nothing else.
 - That the options reach the limits and the replay, the refresh rate among them, and each
   arrangement's number of buffers and way of using them.
 - The worst delay and the mean drawing time. Whole results are compared with a separate model that

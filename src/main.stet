@@ -38,13 +38,16 @@ Options is cli.Cli {
   margin as "--margin MS"
 }
 
+const byte_order_mark = "\u{feff}"
+
 type Refused { line_number: Int, reason: recording.BadLine }
 type Changed {}
 
 // There's no report on part of a recording: it's written only once all of the input has been read,
 // with every line understood and no frame refused.
 claim before io.write_stdout(_) {
-  io.Reader.each_line returned _
+  last io.Reader.fill(_, wanted) returned buffered
+    and buffered < wanted
     and recording.parse_line never failed
     and Comparison.add never failed
 }
@@ -104,16 +107,36 @@ fn version_of(opened: io.File?) -> (Int, FileTime)? {
   if stat.kind is :file { (stat.size, stat.modified) } else { none }
 }
 
-fn each_draw_time<E>(file: cli.FileOrDash?, handle: fn(RecordedTime) fails E) {
+// Passes on each line without its LF, and returns whether the last one had one, which the
+// library's each_line doesn't tell.
+fn each_line<E>(take input: io.Reader, handle: fn([u8]) fails E) -> Bool {
+  var searched = 0  // How many buffered bytes have no LF, so a long line is only searched once.
+  while input.fill(searched + 1) > searched {
+    if input.buffered()[searched..].find('\n') is some(at) {
+      handle(input.buffered()[..searched + at])
+      input.skip(searched + at + 1)
+      searched = 0
+    } else {
+      searched = input.buffered().size
+    }
+  }
+
+  if searched > 0 { handle(input.buffered()) }
+  searched == 0
+}
+
+// Returns whether the last line had a line ending.
+fn each_draw_time<E>(file: cli.FileOrDash?, handle: fn(RecordedTime) fails E) -> Bool {
   opened: io.File? = if file?.path() is some(path) { io.open(path) } else { io.open_stdin() }
 
   // This has to come first, since a reader stops at the size that the file had when it was made.
   version = version_of(opened)
   input = if opened is some(source) { source.reader() } else { io.stdin() }
   var line_number = 0
-  input.each_line(line => {
+  is_finished = each_line(input, line => {
     line_number += 1
-    parsed = recording.parse_line(line) catch reason { fail Refused { line_number, reason } }
+    text = if line_number == 1 { line.strip_prefix(byte_order_mark) else line } else { line }
+    parsed = recording.parse_line(text) catch reason { fail Refused { line_number, reason } }
     if parsed is some(time) { handle(time) }
   }) catch e {
     // A change can cause any other failure, as by making a bad line or shortening the file.
@@ -122,6 +145,7 @@ fn each_draw_time<E>(file: cli.FileOrDash?, handle: fn(RecordedTime) fails E) {
   }
 
   if version_of(opened) != version { fail Changed {} }
+  is_finished
 }
 
 fn main() -> u8 {
@@ -148,7 +172,7 @@ fn main() -> u8 {
   choices = if options.search { search.searched } else { search.defaults }
   trials = choices.fixing(options.queue, options.history, options.margin).trials(display)
   var comparison = Comparison(trials, ticks_per_refresh)
-  each_draw_time(options.file, time => comparison.add(display.ticks(time))) catch e {
+  is_finished = each_draw_time(options.file, time => comparison.add(display.ticks(time))) catch e {
     return match e {
       Refused(bad) => io.report(2, "framequeue: line {bad.line_number}: {bad.reason.message}")
       Changed(_) => io.report(2, "framequeue: the recording changed while it was read")
@@ -163,6 +187,12 @@ fn main() -> u8 {
   best = recommend.best(results.outcomes, limits, display)
   io.write_stdout(report.text(results, display, limits, best, options.search)) catch e {
     return io.report(3, "framequeue: the report was lost: {e}")
+  }
+
+  if not is_finished {
+    Log.line(
+      "framequeue: warning: the last line has no line ending, so the recording may be cut short"
+    )
   }
 
   if recommend.meets(best.seen, limits, display) { 0 } else { 1 }

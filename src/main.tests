@@ -14,8 +14,8 @@ test "a recording comes from a file or from standard input" with scenarios {
   with_tool(() => {
     from_file = run_command("in")
     expect from_file.stdout.starts_with("Recording: 3 frames, drawn in 6.50 ms on average\n")
-    expect run_command("", input: "4\n12.5\n3\n") == from_file
-    expect run_command("-", input: "4\n12.5\n3\n") == from_file
+    expect run_command("", input: "4\n12.5\n3") == from_file
+    expect run_command("-", input: "4\n12.5\n3") == from_file
   })
 }
 

@@ -1,5 +1,5 @@
 #!/bin/sh
-# Runs the built program, $PROGRAM, on inputs that are too large for the other tests.
+# Runs the built program, $PROGRAM, on large inputs and real streams, which the other tests lack.
 set -eu
 
 expect_line() {
@@ -44,3 +44,10 @@ code=0
 "$PROGRAM" $largest hours > out 2>&1 || code=$?
 test "$code" = 2
 expect_line 'framequeue: the replay would last over 100 years'
+
+# A warning that can't be written changes neither the report nor the exit code.
+echo 4 | "$PROGRAM" > whole
+printf 4 | "$PROGRAM" > out 2> /dev/full
+cmp out whole
+printf 4 | "$PROGRAM" > out 2>&-
+cmp out whole
