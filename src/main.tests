@@ -193,6 +193,15 @@ test "a report that can't be written is an error" with scenarios {
   })
 }
 
+test "help that can't be written is an error" with scenarios {
+  with_tool(() => {
+    process = start_command(each("--help", "-h"))
+    process.close_output()
+    expect process.wait_for_exit(1m) == 3
+    expect process.stderr().starts_with("framequeue: the help was lost: ")
+  })
+}
+
 test "a limit on judder rules out the mailbox" with scenarios {
   expected = """
     Recording: 16 frames, drawn in 3.94 ms on average

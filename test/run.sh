@@ -51,3 +51,9 @@ printf 4 | "$PROGRAM" > out 2> /dev/full
 cmp out whole
 printf 4 | "$PROGRAM" > out 2>&-
 cmp out whole
+
+# Help that's written to a full disk is lost, as a report would be.
+code=0
+"$PROGRAM" --help > /dev/full 2> out || code=$?
+test "$code" = 3
+expect_line 'framequeue: the help was lost: "standard output": the disk is full'
