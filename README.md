@@ -42,7 +42,7 @@ input. Ten million frames take about two seconds, and aren't kept in memory.
 queue's length and the prediction.
 
 It exits with 0 if it recommends an arrangement, 1 if none meets the limits, 2 for a bad option or
-recording or too little memory for two buffers, and 3 if the report couldn't be written.
+recording or too little memory for two buffers, and 3 if the report or the help couldn't be written.
 
 ## A recording that isn't whole
 A file that's saved over, added to, shortened or emptied while it's read is refused, whether it's
@@ -184,9 +184,11 @@ recommends, or else calls the smoothest. A trial *fits* if its memory, rounded t
 - **Memory.** The best trial always fits, and an offer never raises the limit on memory. If every
   trial fits, the best is the same one as with no limit on memory.
 - **The whole input.** A report is only written once the input has been read to its end with no
-  line refused, and it covers every time that was parsed. Only that report or the help goes to
-  standard output. But a recording that was cut short before it was read gets a report on what's
-  left.
+  line refused, and it covers every time that was parsed. A file's end is where it was when reading
+  began, and noticing a change is only tested. A recording that was cut short before it was read
+  gets a report on what's left.
+- **Output.** Only that report or the help goes to standard output, and the exit code is 3 just when
+  writing it failed.
 
 src/timeline.stet defines the rules about time, and `measures` in src/meter.stet the measurements.
 
@@ -201,9 +203,9 @@ the report is written from. Tests cover the rest:
   steps through every tick of a clock.
 - That a search tries every combination and keeps the settings that were given. That each row is its
   arrangement's best trial, and has the figures that its settings give without a search.
-- The order in which limits and ties rank, the memory figures, the exit codes and the report's text.
-  That includes recommending the best trial just when it meets the limits, and otherwise printing
-  the ones that it needs.
+- The order in which limits and ties rank, the memory figures, the other exit codes and the report's
+  text. That includes recommending the best trial just when it meets the limits, and otherwise
+  printing the ones that it needs.
 - That `--max-memory` is accepted if two buffers fit, which rows say `too big`, and that only the
   closing sentence changes if every trial fits.
 

@@ -12,7 +12,7 @@ pub type Comparison {
   forecasts: List<Forecast>,  // Trials with the same history share one, since it can be large.
   pub readonly trials: ProofOnly<List<Trial>>,
   times: ProofOnly<List<DrawTime>> = proof_only([]),
-  frames: Int = 0,
+  pub readonly frames: Int = 0,
   total_draw_time: Ticks = 0,
 }
   // Every trial has drawn every frame.

@@ -9,7 +9,7 @@ import ./recommend { Limit, Limits, MemoryLimit, TimeLimit }
 import ./recording
 import ./report
 import ./search { Margin, QueueBuffers }
-import ./units { RecordedTime, ticks_per_refresh }
+import ./units { ticks_per_refresh }
 
 // Replays a viewport's drawing times through several display buffer arrangements, and recommends
 // the one with the least pen lag that's smooth enough. Exits with 1 if none is.
@@ -43,18 +43,26 @@ const byte_order_mark = "\u{feff}"
 type Refused { line_number: Int, reason: recording.BadLine }
 type Changed {}
 
-// There's no report on part of a recording: it's written only once all of the input has been read,
+// There's no report on part of a recording: it's made only once all of the input has been read,
 // with every line understood and no frame refused.
-claim before io.write_stdout(_) {
+claim before report.text(_, _, _, _, _) {
   last io.Reader.fill(_, wanted) returned buffered
     and buffered < wanted
     and recording.parse_line never failed
     and Comparison.add never failed
 }
 
-// What's written is that report, and nothing else but the help reaches standard output.
-claim before io.write_stdout(written) { last report.text returned text and text.bytes == written }
+// What's written is that report or the help, and nothing else reaches standard output.
+claim before io.write_stdout(written) {
+  (last report.text returned text and text.bytes == written)
+    or (last help_text returned help and help.bytes == written)
+}
+
 claim never uses Console except [io.write_stdout, cli.read, cli.report]
+
+// The library never prints the help, since it would exit with its own code if that failed.
+claim before cli.read<Options>(prints_help: prints) { not prints }
+claim before cli.report(stop) { stop.reason is not :help }
 
 // A frame is replayed with the time that was just read, and the report covers as many as were read.
 claim before Comparison.add(_, time) {
@@ -125,8 +133,10 @@ fn each_line<E>(take input: io.Reader, handle: fn([u8]) fails E) -> Bool {
   searched == 0
 }
 
-// Returns whether the last line had a line ending.
-fn each_draw_time<E>(file: cli.FileOrDash?, handle: fn(RecordedTime) fails E) -> Bool {
+// Adds each frame to the comparison, and returns whether the last line had a line ending.
+fn add_recording(edit comparison: Comparison, file: cli.FileOrDash?, display: Display) -> Bool {
+  claim if succeeds { comparison.frames == old comparison.frames + times_read() }
+
   opened: io.File? = if file?.path() is some(path) { io.open(path) } else { io.open_stdin() }
 
   // This has to come first, since a reader stops at the size that the file had when it was made.
@@ -137,7 +147,7 @@ fn each_draw_time<E>(file: cli.FileOrDash?, handle: fn(RecordedTime) fails E) ->
     line_number += 1
     text = if line_number == 1 { line.strip_prefix(byte_order_mark) else line } else { line }
     parsed = recording.parse_line(text) catch reason { fail Refused { line_number, reason } }
-    if parsed is some(time) { handle(time) }
+    if parsed is some(time) { comparison.add(display.ticks(time)) }
   }) catch e {
     // A change can cause any other failure, as by making a bad line or shortening the file.
     if version_of(opened) != version { fail Changed {} }
@@ -148,8 +158,21 @@ fn each_draw_time<E>(file: cli.FileOrDash?, handle: fn(RecordedTime) fails E) ->
   is_finished
 }
 
+fn help_text(request: cli.Error) -> Text { request.help.map(line => "{line}\n").join("") }
+
 fn main() -> u8 {
-  options = cli.read<Options>("framequeue") catch e { return cli.report(e) }
+  // Output that's lost always gives its own exit code.
+  claim (result == 3) == (io.write_stdout failed)
+
+  options = cli.read<Options>("framequeue", prints_help: false) catch stop {
+    if stop.reason is not :help { return cli.report(stop) }
+    io.write_stdout(help_text(stop)) catch e {
+      return io.report(3, "framequeue: the help was lost: {e}")
+    }
+
+    return 0
+  }
+
   display = Display {
     hz: options.hz,
     width: options.width,
@@ -172,7 +195,7 @@ fn main() -> u8 {
   choices = if options.search { search.searched } else { search.defaults }
   trials = choices.fixing(options.queue, options.history, options.margin).trials(display)
   var comparison = Comparison(trials, ticks_per_refresh)
-  is_finished = each_draw_time(options.file, time => comparison.add(display.ticks(time))) catch e {
+  is_finished = add_recording(edit comparison, options.file, display) catch e {
     return match e {
       Refused(bad) => io.report(2, "framequeue: line {bad.line_number}: {bad.reason.message}")
       Changed(_) => io.report(2, "framequeue: the recording changed while it was read")
