@@ -86,7 +86,9 @@ A figure meets its limit if, as printed, it's no greater. Of the trials that mee
 the one with the lowest mean delay is recommended. If none does, the report offers the limits that
 the smoothest needs raised. That's the one that needs the least freeze, then the least judder, then
 the least share of repeats. Ties go to the lowest mean delay, fewest buffers, first arrangement,
-shortest history and smallest margin. If it needs more than 3600000 ms, the report says so instead.
+shortest history and smallest margin. If it needs more than 3600000 ms of freeze or judder, no
+limits are offered. The report says `The smoothest needs more than --max-freeze allows: queue`, or
+names `--max-judder`.
 
 Memory is never raised, so the smoothest is chosen from the trials that fit. A row that doesn't fit
 says `too big`, however smooth it is. If even two buffers don't fit, there's no report, and the
@@ -155,6 +157,9 @@ frames take about a second.
   make if it were as fast as the fastest of the last `--history` frames. It begins just early enough
   for the slowest of them plus `--margin`, or at once if that's already past.
 
+A late start may cost a later frame its refresh, since a frame that waits also finishes later. With
+400 frames of 17 ms at 60 Hz, the queue repeats 1.72%, and the late queue 19.84%.
+
 The pen is read as a frame begins. The delay leaves out the tablet's and the panel's own lag.
 
 ## How it's checked
@@ -173,7 +178,7 @@ recommends, or else calls the smoothest. A trial *fits* if its memory, rounded t
 - **Late starts.** The prediction runs from the fastest of the last `--history` frames to the
   slowest plus `--margin`. A frame whose time is in that range gets the same refresh as if it had
   begun at once. If it began any later, the slowest predicted time would miss the refresh that it
-  aims for. Its wait can still cost a later frame its refresh (see NOTES.md).
+  aims for. Its wait can still cost a later frame its refresh.
 - **Counts.** Each trial's shown, discarded and pending frames add up to the frames that were read.
 - **Measurements.** The shown count, mean delay, repeats, freeze and judder are those of the frames
   that appeared, from the first to the last. The freeze is at least one refresh.
