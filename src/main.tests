@@ -1,4 +1,4 @@
-// These tests run the real main on a simulated machine.
+// Helpers for the tests in command/, which run the real main on a simulated machine.
 import sim
 import server/scenarios { CommandResult, run_command, start_command, write_file }
 
@@ -6,8 +6,38 @@ fn with_tool(scene: fn()) {
   scenarios.run(main, autostart: false, files: [("in", "# a stroke\r\n4\r\n\r\n12.5\r\n3")], scene)
 }
 
-fn refusal(message: Str) -> CommandResult {
+// Runs the command once, on a new machine that has only these files.
+pub fn run(arguments: Str, input: [u8] = [], files: [(Str, [u8])] = []) -> CommandResult {
+  var ended = CommandResult {}
+  scenarios.run(main, autostart: false, files: files, () => {
+    ended = run_command(arguments, input: input)
+  })
+
+  ended
+}
+
+pub fn recording_of(times: [Int]) -> Text { times.map(time => "{time}\n").join("") }
+
+pub type ShortMs = Int where 0 <= it <= 40
+
+pub fn refusal(message: Str) -> CommandResult {
   CommandResult { exit_code: 2, stderr: "framequeue: {message}\n" }
+}
+
+// Each of these has the heading and the two tables of a report.
+const figure_files = embed "command/figures/"
+
+const legend = """
+  delay     from reading the pen to showing the frame: the mean, and then the worst
+  freeze    the longest that one frame stayed on screen
+  judder    the mean change in delay from one shown frame to the next
+  repeated  refreshes that showed no new frame
+  """
+
+// A run that prints a whole report: the file that `figures` names, the legend, and then the advice.
+pub fn reported(figures: Str, advice: Str, exit_code: Int = 0, stderr: Str = "") -> CommandResult {
+  (_, tables) = figure_files.first_where(file => file.0 == figures) else panic("no such figures")
+  CommandResult { exit_code, stdout: "{tables.utf8_lossy()}\n{legend}\n\n{advice}\n", stderr }
 }
 
 test "a recording comes from a file or from standard input" with scenarios {
@@ -16,42 +46,6 @@ test "a recording comes from a file or from standard input" with scenarios {
     expect from_file.stdout.starts_with("Recording: 3 frames, drawn in 6.50 ms on average\n")
     expect run_command("", input: "4\n12.5\n3") == from_file
     expect run_command("-", input: "4\n12.5\n3") == from_file
-  })
-}
-
-// The numbers here were worked out by hand.
-test "the whole report" with scenarios {
-  expected = """
-    Recording: 6 frames, drawn in 4.17 ms on average
-    Display: 100 Hz (a refresh every 10.00 ms), 1024x512, 8 bytes a pixel
-
-    arrangement                   delay     worst    freeze   judder    repeated   limit
-    double buffer              11.67 ms  20.00 ms  20.00 ms  4.00 ms  1 (14.29%)     met
-    queue                      16.60 ms  20.00 ms  10.00 ms  3.75 ms   0 (0.00%)     met
-    mailbox                     6.50 ms   7.00 ms  20.00 ms  1.00 ms  1 (33.34%)  missed
-    double buffer, late start   9.83 ms  23.00 ms  30.00 ms  8.00 ms  2 (25.00%)     met
-    queue, late start          11.00 ms  23.00 ms  30.00 ms  8.50 ms  2 (28.58%)  missed
-
-    arrangement                shown  discarded  pending  buffers    memory
-    double buffer                  6          0        0        2   8.0 MiB
-    queue                          5          0        1        3  12.0 MiB
-    mailbox                        2          4        0        3  12.0 MiB
-    double buffer, late start      6          0        0        2   8.0 MiB
-    queue, late start              5          0        1        3  12.0 MiB
-
-    delay     from reading the pen to showing the frame: the mean, and then the worst
-    freeze    the longest that one frame stayed on screen
-    judder    the mean change in delay from one shown frame to the next
-    repeated  refreshes that showed no new frame
-
-    Recommended: double buffer, late start
-    Its delay of 9.83 ms is the lowest with at most 25.00% of refreshes repeated.
-    """
-
-  with_tool(() => {
-    options = "--limit 25 --hz 100 --width 1024 --height 512 --pixel-bytes 8"
-    expect run_command(options, input: "2\n2\n2\n15\n2\n2\n")
-      == CommandResult { stdout: "{expected}\n" }
   })
 }
 
@@ -68,48 +62,6 @@ test "if nothing is smooth enough, the report gives a limit that would be met" w
 
     met = run_command("--hz 100 --limit 20.00", input: input)
     expect met.exit_code == 0 and met.stdout.contains("Recommended: queue\n")
-  })
-}
-
-test "a frame that takes a whole number of refreshes doesn't need one more" with scenarios {
-  with_tool(() => {
-    // Three refreshes take exactly 25 ms, though one isn't a whole number of nanoseconds.
-    report = run_command("--hz 120 --limit 60", input: "25\n".repeat(4)).stdout
-    expect report.contains("Recommended: double buffer\nIts delay of 25.00 ms")
-  })
-}
-
-test "a late start that finishes exactly at an earlier refresh makes it" with scenarios {
-  with_tool(() => {
-    // The second frame is given 53 ms, so it finishes exactly three refreshes early.
-    report = run_command("--hz 60 --margin 1", input: "52\n3\n").stdout
-    expect report.contains("double buffer, late start  34.83 ms")
-  })
-}
-
-type ShortMs = Int where 0 <= it <= 40
-type Speedup = Int where 2 <= it <= 24
-
-// The words of a report, without its heading and its lengths of time.
-fn untimed_words(hz: Int, margin: Int, times: [Int]) -> List<Text> {
-  input = times.map(time => "{time}\n").join("")
-  report = run_command("--hz {hz} --margin {margin} --history 2", input: input).stdout
-  words = report.lines()[2..].join(" ").replace(" ms", "ms").words().map(word => "{word}")
-  words.filter(word => not word.ends_with("ms"))
-}
-
-test "speeding up the display and the drawing alike changes no count or verdict" (
-  speedup: Speedup,
-  margin: ShortMs,
-  first: ShortMs,
-  rest: List<ShortMs>,
-) with scenarios {
-  with_tool(() => {
-    times: List<Int> = [Int(first)] + rest.map(time => Int(time))
-
-    // At 10 Hz a refresh takes 100 ms, so there's nothing to round.
-    expect untimed_words(10 * speedup, margin, times)
-      == untimed_words(10, margin * speedup, times.map(time => time * speedup))
   })
 }
 
