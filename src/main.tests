@@ -49,36 +49,6 @@ test "a recording comes from a file or from standard input" with scenarios {
   })
 }
 
-test "if nothing is smooth enough, the report gives a limit that would be met" with scenarios {
-  with_tool(() => {
-    // With a spare buffer, these appear at 20, 30, 50 and 60.
-    input = "15\n".repeat(4)
-    missed = run_command("--hz 100", input: input)
-    expect missed.exit_code == 1 and not missed.stdout.contains("Recommended")
-    expect missed.stdout.ends_with(
-      "No arrangement has at most 2.00% of refreshes repeated.\n"
-        + "The smoothest needs --limit 20.00: queue\n"
-    )
-
-    met = run_command("--hz 100 --limit 20.00", input: input)
-    expect met.exit_code == 0 and met.stdout.contains("Recommended: queue\n")
-  })
-}
-
-test "the printed limit is met, and one just below it isn't" (times: List<ShortMs>) with scenarios {
-  with_tool(() => {
-    // No arrangement can hide the second frame's hitch.
-    input = "10\n100\n" + times.map(time => "{time}\n").join("")
-    (_, offer) = run_command("--hz 100 --limit 0", input: input).stdout.cut_text("needs --limit ")
-    (limit, _) = (offer else panic("a limit is offered")).cut(':')
-    expect run_command("--hz 100 --limit {limit}", input: input).exit_code == 0
-
-    below = (limit.replace(".", "").to_int() else panic("it has two places")) - 1
-    lower = "{below / 100}.{(below % 100).zero_pad(2)}"
-    expect run_command("--hz 100 --limit {lower}", input: input).exit_code == 1
-  })
-}
-
 test "the options reach the replay" with scenarios {
   with_tool(() => {
     // Without --history, the first frame would keep all ten from starting late.
@@ -151,138 +121,6 @@ test "help that can't be written is an error" with scenarios {
     process.close_output()
     expect process.wait_for_exit(1m) == 3
     expect process.stderr().starts_with("framequeue: the help was lost: ")
-  })
-}
-
-test "a limit on judder rules out the mailbox" with scenarios {
-  expected = """
-    Recording: 16 frames, drawn in 3.94 ms on average
-    Display: 60 Hz (a refresh every 16.67 ms), 1920x1080, 4 bytes a pixel
-
-    arrangement                   delay     worst    freeze   judder   repeated   limit
-    double buffer              16.67 ms  16.67 ms  16.67 ms  0.00 ms  0 (0.00%)     met
-    queue                      32.02 ms  33.33 ms  16.67 ms  1.19 ms  0 (0.00%)     met
-    mailbox                     7.67 ms   9.67 ms  16.67 ms  1.78 ms  0 (0.00%)  missed
-    double buffer, late start  10.46 ms  21.67 ms  33.33 ms  2.80 ms  1 (5.89%)  missed
-    queue, late start          10.46 ms  21.67 ms  33.33 ms  2.80 ms  1 (5.89%)  missed
-
-    arrangement                shown  discarded  pending  buffers    memory
-    double buffer                 16          0        0        2  15.8 MiB
-    queue                         15          0        1        3  23.7 MiB
-    mailbox                        4         12        0        3  23.7 MiB
-    double buffer, late start     16          0        0        2  15.8 MiB
-    queue, late start             16          0        0        3  23.7 MiB
-
-    delay     from reading the pen to showing the frame: the mean, and then the worst
-    freeze    the longest that one frame stayed on screen
-    judder    the mean change in delay from one shown frame to the next
-    repeated  refreshes that showed no new frame
-
-    Recommended: double buffer
-    Its delay of 16.67 ms is the lowest with at most 2.00% of refreshes repeated and 1.50 ms of judder.
-    """
-
-  with_tool(() => {
-    options = "--max-judder 1.5"
-    expect run_command(options, input: "3\n4\n3\n9\n3\n4\n3\n5\n3\n4\n3\n4\n3\n5\n3\n4\n")
-      == CommandResult { stdout: "{expected}\n" }
-  })
-}
-
-test "two refreshes at 60 Hz meet a limit of 33.33 ms of freeze" with scenarios {
-  expected = """
-    Recording: 8 frames, drawn in 6.88 ms on average
-    Display: 60 Hz (a refresh every 16.67 ms), 1920x1080, 4 bytes a pixel
-
-    arrangement                   delay     worst    freeze   judder    repeated  limit
-    double buffer              18.75 ms  33.33 ms  33.33 ms  4.76 ms  1 (11.12%)    met
-    queue                      29.76 ms  33.33 ms  16.67 ms  3.89 ms   0 (0.00%)    met
-    mailbox                     9.44 ms  16.67 ms  33.33 ms  6.67 ms  1 (25.00%)    met
-    double buffer, late start  14.75 ms  22.67 ms  33.33 ms  4.76 ms  1 (11.12%)    met
-    queue, late start          16.71 ms  22.67 ms  33.33 ms  4.62 ms  1 (11.12%)    met
-
-    arrangement                shown  discarded  pending  buffers    memory
-    double buffer                  8          0        0        2  15.8 MiB
-    queue                          7          0        1        3  23.7 MiB
-    mailbox                        3          5        0        3  23.7 MiB
-    double buffer, late start      8          0        0        2  15.8 MiB
-    queue, late start              8          0        0        3  23.7 MiB
-
-    delay     from reading the pen to showing the frame: the mean, and then the worst
-    freeze    the longest that one frame stayed on screen
-    judder    the mean change in delay from one shown frame to the next
-    repeated  refreshes that showed no new frame
-
-    Recommended: mailbox
-    Its delay of 9.44 ms is the lowest with at most 25.00% of refreshes repeated and 33.33 ms of freeze and 10.00 ms of judder.
-    """
-
-  with_tool(() => {
-    options = "--limit 25 --max-freeze 33.33 --max-judder 10"
-    expect run_command(options, input: "5\n5\n5\n20\n5\n5\n5\n5\n")
-      == CommandResult { stdout: "{expected}\n" }
-  })
-}
-
-test "all three limits can be offered, freeze first" with scenarios {
-  expected = """
-    Recording: 8 frames, drawn in 9.13 ms on average
-    Display: 100 Hz (a refresh every 10.00 ms), 1920x1080, 4 bytes a pixel
-
-    arrangement                   delay     worst    freeze    judder    repeated   limit
-    double buffer              15.00 ms  50.00 ms  50.00 ms  11.43 ms  4 (33.34%)  missed
-    queue                      21.57 ms  50.00 ms  40.00 ms  13.33 ms  3 (30.00%)  missed
-    mailbox                    16.40 ms  48.00 ms  40.00 ms  22.75 ms  3 (37.50%)  missed
-    double buffer, late start  13.13 ms  45.00 ms  50.00 ms  11.43 ms  4 (33.34%)  missed
-    queue, late start          15.86 ms  45.00 ms  50.00 ms  15.00 ms  4 (36.37%)  missed
-
-    arrangement                shown  discarded  pending  buffers    memory
-    double buffer                  8          0        0        2  15.8 MiB
-    queue                          7          0        1        3  23.7 MiB
-    mailbox                        5          3        0        3  23.7 MiB
-    double buffer, late start      8          0        0        2  15.8 MiB
-    queue, late start              7          0        1        3  23.7 MiB
-
-    delay     from reading the pen to showing the frame: the mean, and then the worst
-    freeze    the longest that one frame stayed on screen
-    judder    the mean change in delay from one shown frame to the next
-    repeated  refreshes that showed no new frame
-
-    No arrangement has at most 2.00% of refreshes repeated and 20.00 ms of freeze and 0.50 ms of judder.
-    The smoothest needs --max-freeze 40.00 --max-judder 13.33 --limit 30.00: queue
-    """
-
-  with_tool(() => {
-    options = "--hz 100 --max-judder 0.5 --max-freeze 20"
-    expect run_command(options, input: "4\n4\n4\n45\n4\n4\n4\n4\n")
-      == CommandResult { exit_code: 1, stdout: "{expected}\n" }
-  })
-}
-
-test "a limit on freeze or judder is from 0 to 3600000, with two decimals" with scenarios {
-  option = each("--max-freeze", "--max-judder")
-  with_tool(() => {
-    expect run_command("in {option} 0").stdout.contains(" and 0.00 ms of ")
-    expect run_command("in {option} 3600000").stdout.contains(" and 3600000.00 ms of ")
-
-    out_of_range = refusal("{option} must be 0 to 3600000 (see --help)")
-    expect run_command("in {option} -0.01") == out_of_range
-    expect run_command("in {option} 3600000.01") == out_of_range
-    expect run_command("in --search {option} 0.125")
-      == refusal("{option} has to be a number with at most 2 decimal places (see --help)")
-  })
-}
-
-test "a limit that would be refused isn't offered" with scenarios {
-  with_tool(() => {
-    hours = "3600000\n".repeat(6)
-    at_most = run_command("--hz 60 --limit 100 --max-freeze 50", input: hours)
-    expect at_most.stdout.ends_with("needs --max-freeze 3600000.00: double buffer\n")
-
-    // An hour isn't a whole number of these refreshes.
-    beyond = run_command("--hz 59.999 --max-freeze 50", input: hours)
-    expect beyond.exit_code == 1
-    expect beyond.stdout.contains("The smoothest needs more than --max-freeze allows: ")
   })
 }
 
@@ -471,7 +309,7 @@ test "the help has the new options, and every default" with scenarios {
 }
 
 // At the default size, this runs from room for two buffers to room for five.
-type SomeMib = Int where 16 <= it <= 40
+pub type SomeMib = Int where 16 <= it <= 40
 
 // The words of an arrangement's rows, in both of a report's tables.
 fn row_words(report: Str, at: Int) -> List<Text> {
@@ -499,39 +337,6 @@ test "a search's rows are the ones that their settings give without a search" (
 
       alone = run_command("{options}{settings}", input: input).stdout
       expect row_words(alone, at) == row[..row.size - 2]
-    }
-  })
-}
-
-test "offered limits recommend the same trial, and none of them can be lower" (
-  times: List<ShortMs>,
-  is_search: Bool,
-  freeze: ShortMs?,
-  judder: ShortMs?,
-  memory: SomeMib?,
-) with scenarios {
-  with_tool(() => {
-    // No trial can hide the second frame's hitch.
-    input = "10\n100\n" + times.map(time => "{time}\n").join("")
-    var options = "--limit 0"
-    if is_search { options += " --search" }
-    if freeze is some(ms) { options += " --max-freeze {3 * ms}" }
-    if judder is some(ms) { options += " --max-judder {ms}" }
-    if memory is some(mib) { options += " --max-memory {mib}" }
-
-    missed = run_command(options, input: input).stdout
-    (_, some(ending)) = missed.cut_text("The smoothest needs ") else panic("limits are offered")
-    (offer, some(trial)) = ending.cut_text(": ") else panic("a trial is named")
-
-    // An option that's repeated has its last value.
-    met = run_command("{options} {offer}", input: input)
-    (_, some(advice)) = met.stdout.cut_text("Recommended: ") else panic("the offer is met")
-    expect met.exit_code == 0
-    expect advice.lines().filter(line => not line.starts_with("Its delay")) == trial.lines()
-
-    for pair in offer.words().list().chunks(2) {
-      lower = (units.PrintedMs.read(pair[1]) else panic("it has two places")) - 0.01
-      expect run_command("{options} {offer} {pair[0]} {lower}", input: input).exit_code == 1
     }
   })
 }
