@@ -124,166 +124,6 @@ test "help that can't be written is an error" with scenarios {
   })
 }
 
-test "a search finds the settings for a late start" with scenarios {
-  expected = """
-    Recording: 16 frames, drawn in 4.46 ms on average
-    Display: 100 Hz (a refresh every 10.00 ms), 1920x1080, 4 bytes a pixel
-
-    arrangement                   delay     worst    freeze   judder   repeated   limit
-    double buffer              10.00 ms  10.00 ms  10.00 ms  0.00 ms  0 (0.00%)     met
-    queue                      18.53 ms  20.00 ms  10.00 ms  0.71 ms  0 (0.00%)     met
-    mailbox                     7.48 ms  12.60 ms  10.00 ms  2.69 ms  0 (0.00%)  missed
-    double buffer, late start   5.31 ms  10.00 ms  10.00 ms  0.66 ms  0 (0.00%)     met
-    queue, late start           5.31 ms  10.00 ms  10.00 ms  0.66 ms  0 (0.00%)     met
-
-    arrangement                shown  discarded  pending  buffers    memory  history  margin
-    double buffer                 16          0        0        2  15.8 MiB        -       -
-    queue                         15          0        1        3  23.7 MiB        -       -
-    mailbox                        8          8        0        3  23.7 MiB        -       -
-    double buffer, late start     16          0        0        2  15.8 MiB        1     0.5
-    queue, late start             16          0        0        3  23.7 MiB        1     0.5
-
-    delay     from reading the pen to showing the frame: the mean, and then the worst
-    freeze    the longest that one frame stayed on screen
-    judder    the mean change in delay from one shown frame to the next
-    repeated  refreshes that showed no new frame
-
-    Recommended: double buffer, late start
-    Its delay of 5.31 ms is the lowest with at most 0.00% of refreshes repeated and 1.00 ms of judder.
-    Settings: --history 1 --margin 0.5
-    """
-
-  with_tool(() => {
-    options = "--search --hz 100 --limit 0 --max-judder 1"
-    expect run_command(
-      options,
-      input: "9\n4\n4.4\n4\n4.3\n4\n4.4\n4\n4.2\n4\n4.4\n4\n4.3\n4\n4.4\n4\n",
-    ) == CommandResult { stdout: "{expected}\n" }
-  })
-}
-
-test "a search keeps the settings that are given" with scenarios {
-  expected = """
-    Recording: 10 frames, drawn in 6.90 ms on average
-    Display: 100 Hz (a refresh every 10.00 ms), 1920x1080, 4 bytes a pixel
-
-    arrangement                   delay     worst    freeze   judder   repeated   limit
-    double buffer              11.00 ms  20.00 ms  20.00 ms  2.22 ms  1 (9.10%)  missed
-    queue                      17.78 ms  20.00 ms  10.00 ms  1.75 ms  0 (0.00%)     met
-    mailbox                     9.86 ms  15.00 ms  10.00 ms  3.67 ms  0 (0.00%)  missed
-    double buffer, late start  10.50 ms  19.25 ms  20.00 ms  2.44 ms  1 (9.10%)  missed
-    queue, late start          12.63 ms  19.25 ms  20.00 ms  1.97 ms  1 (9.10%)  missed
-
-    arrangement                shown  discarded  pending  buffers    memory  history  margin
-    double buffer                 10          0        0        2  15.8 MiB        -       -
-    queue                          9          0        1        3  23.7 MiB        -       -
-    mailbox                        7          3        0        3  23.7 MiB        -       -
-    double buffer, late start     10          0        0        2  15.8 MiB       30    2.25
-    queue, late start             10          0        0        3  23.7 MiB       30    2.25
-
-    delay     from reading the pen to showing the frame: the mean, and then the worst
-    freeze    the longest that one frame stayed on screen
-    judder    the mean change in delay from one shown frame to the next
-    repeated  refreshes that showed no new frame
-
-    Recommended: queue
-    Its delay of 17.78 ms is the lowest with at most 0.00% of refreshes repeated and 2.00 ms of judder.
-    Settings: --queue 3
-    """
-
-  with_tool(() => {
-    scenarios.write_file("strokes.txt", "# one stroke\n6\n6\n7\n6\n12\n6\n7\n6\n6\n7\n")
-    options = "--search --hz 100 --limit 0 --history 30 --margin 2.250 --max-judder 2 strokes.txt"
-    expect run_command(options) == CommandResult { stdout: "{expected}\n" }
-  })
-}
-
-test "a search that meets no limit gives the smoothest trial's settings" with scenarios {
-  expected = """
-    Recording: 12 frames, drawn in 6.42 ms on average
-    Display: 100 Hz (a refresh every 10.00 ms), 1920x1080, 4 bytes a pixel
-
-    arrangement                   delay     worst    freeze    judder    repeated   limit
-    double buffer              14.17 ms  60.00 ms  60.00 ms   9.09 ms  5 (29.42%)  missed
-    queue                      29.56 ms  60.00 ms  30.00 ms  12.88 ms  2 (18.19%)  missed
-    mailbox                     5.00 ms  10.00 ms  50.00 ms   5.67 ms  4 (50.00%)  missed
-    double buffer, late start  10.75 ms  56.00 ms  60.00 ms   9.45 ms  5 (29.42%)  missed
-    queue, late start          10.75 ms  56.00 ms  60.00 ms   9.45 ms  5 (29.42%)  missed
-
-    arrangement                shown  discarded  pending  buffers    memory  history  margin
-    double buffer                 12          0        0        2  15.8 MiB        -       -
-    queue                          9          0        3        5  39.6 MiB        -       -
-    mailbox                        4          8        0        3  23.7 MiB        -       -
-    double buffer, late start     12          0        0        2  15.8 MiB        1       4
-    queue, late start             12          0        0        3  23.7 MiB        1       4
-
-    delay     from reading the pen to showing the frame: the mean, and then the worst
-    freeze    the longest that one frame stayed on screen
-    judder    the mean change in delay from one shown frame to the next
-    repeated  refreshes that showed no new frame
-
-    No arrangement has at most 20.00% of refreshes repeated and 10.00 ms of freeze.
-    The smoothest needs --max-freeze 30.00: queue
-    Settings: --queue 5
-    """
-
-  with_tool(() => {
-    options = "--search --hz 100 --limit 20 --max-freeze 10"
-    expect run_command(options, input: "2\n2\n2\n2\n2\n2\n55\n2\n2\n2\n2\n2\n")
-      == CommandResult { exit_code: 1, stdout: "{expected}\n" }
-  })
-}
-
-test "a search gives no settings for an arrangement that uses none" with scenarios {
-  expected = """
-    Recording: 10 frames, drawn in 2.00 ms on average
-    Display: 100 Hz (a refresh every 10.00 ms), 1920x1080, 4 bytes a pixel
-
-    arrangement                   delay     worst    freeze   judder   repeated  limit
-    double buffer              10.00 ms  10.00 ms  10.00 ms  0.00 ms  0 (0.00%)    met
-    queue                      18.78 ms  20.00 ms  10.00 ms  1.25 ms  0 (0.00%)    met
-    mailbox                     2.00 ms   2.00 ms  10.00 ms  0.00 ms  0 (0.00%)    met
-    double buffer, late start   7.40 ms  10.00 ms  10.00 ms  1.33 ms  0 (0.00%)    met
-    queue, late start           7.40 ms  10.00 ms  10.00 ms  1.33 ms  0 (0.00%)    met
-
-    arrangement                shown  discarded  pending  buffers    memory  history  margin
-    double buffer                 10          0        0        2  15.8 MiB        -       -
-    queue                          9          0        1        3  23.7 MiB        -       -
-    mailbox                        2          8        0        3  23.7 MiB        -       -
-    double buffer, late start     10          0        0        2  15.8 MiB        3       4
-    queue, late start             10          0        0        3  23.7 MiB        3       4
-
-    delay     from reading the pen to showing the frame: the mean, and then the worst
-    freeze    the longest that one frame stayed on screen
-    judder    the mean change in delay from one shown frame to the next
-    repeated  refreshes that showed no new frame
-
-    Recommended: mailbox
-    Its delay of 2.00 ms is the lowest with at most 2.00% of refreshes repeated.
-    """
-
-  with_tool(() => {
-    options = "--search --hz 100"
-    expect run_command(options, input: "1\n2\n1\n3\n1\n2\n1\n6\n1\n2\n")
-      == CommandResult { stdout: "{expected}\n" }
-  })
-}
-
-test "settings are written exactly" with scenarios {
-  with_tool(() => {
-    for (given, written) in [("0.0", "0"), ("0.000001", "0.000001"), ("100.0", "100")] {
-      options = "--search --hz 1.001 --history 1000000 --margin {given}"
-      expect run_command(options, input: "700\n".repeat(40)).stdout
-        .ends_with("\nSettings: --history 1000000 --margin {written}\n")
-    }
-
-    // Only a queue can begin early enough for these hitches.
-    input = "1500\n200\n200\n".repeat(10)
-    report = run_command("--search --hz 1 --max-judder 99 --queue 16 --margin 1000", input: input)
-    expect report.stdout.ends_with("\nSettings: --queue 16 --history 3 --margin 1000\n")
-  })
-}
-
 test "the help has the new options, and every default" with scenarios {
   with_tool(() => {
     help = run_command("--help").stdout
@@ -312,33 +152,9 @@ test "the help has the new options, and every default" with scenarios {
 pub type SomeMib = Int where 16 <= it <= 40
 
 // The words of an arrangement's rows, in both of a report's tables.
-fn row_words(report: Str, at: Int) -> List<Text> {
+pub fn row_words(report: Str, at: Int) -> List<Text> {
   lines = report.lines()
   "{lines[4 + at]} {lines[11 + at]}".words().map(word => "{word}")
-}
-
-test "a search's rows are the ones that their settings give without a search" (
-  times: List<ShortMs>,
-  judder: ShortMs,
-  memory: SomeMib?,
-) with scenarios {
-  with_tool(() => {
-    input = "4\n" + times.map(time => "{time}\n").join("")
-    var options = "--hz 59.94 --max-freeze 20 --max-judder {judder}"
-    if memory is some(mib) { options += " --max-memory {mib}" }
-
-    searched = run_command("--search {options}", input: input).stdout
-    for at in 0..5 {
-      row = row_words(searched, at)
-      [buffers, _, _, history, margin] = row.last_items(5) else panic("the row is whole")
-      var settings = ""
-      if buffers != "2" { settings += " --queue {buffers}" }
-      if history != "-" { settings += " --history {history} --margin {margin}" }
-
-      alone = run_command("{options}{settings}", input: input).stdout
-      expect row_words(alone, at) == row[..row.size - 2]
-    }
-  })
 }
 
 const strokes = "3\n9\n2\n4\n3\n8\n2\n3\n4\n2\n3\n9\n2\n3\n4\n3\n"
