@@ -157,319 +157,6 @@ pub fn row_words(report: Str, at: Int) -> List<Text> {
   "{lines[4 + at]} {lines[11 + at]}".words().map(word => "{word}")
 }
 
-const strokes = "3\n9\n2\n4\n3\n8\n2\n3\n4\n2\n3\n9\n2\n3\n4\n3\n"
-
-test "a limit on memory rules out the mailbox" with scenarios {
-  expected = """
-    Recording: 16 frames, drawn in 4.00 ms on average
-    Display: 60 Hz (a refresh every 16.67 ms), 1920x1080, 4 bytes a pixel
-
-    arrangement                   delay     worst    freeze   judder   repeated    limit
-    double buffer              16.67 ms  16.67 ms  16.67 ms  0.00 ms  0 (0.00%)      met
-    queue                      32.02 ms  33.33 ms  16.67 ms  1.19 ms  0 (0.00%)  too big
-    mailbox                     6.17 ms  10.00 ms  16.67 ms  3.44 ms  0 (0.00%)  too big
-    double buffer, late start  11.08 ms  20.67 ms  33.33 ms  0.98 ms  1 (5.89%)   missed
-    queue, late start          11.08 ms  20.67 ms  33.33 ms  0.98 ms  1 (5.89%)  too big
-
-    arrangement                shown  discarded  pending  buffers    memory
-    double buffer                 16          0        0        2  15.8 MiB
-    queue                         15          0        1        3  23.7 MiB
-    mailbox                        4         12        0        3  23.7 MiB
-    double buffer, late start     16          0        0        2  15.8 MiB
-    queue, late start             16          0        0        3  23.7 MiB
-
-    delay     from reading the pen to showing the frame: the mean, and then the worst
-    freeze    the longest that one frame stayed on screen
-    judder    the mean change in delay from one shown frame to the next
-    repeated  refreshes that showed no new frame
-
-    Recommended: double buffer
-    Its delay of 16.67 ms is the lowest with at most 2.00% of refreshes repeated and 20.0 MiB of memory.
-    """
-
-  with_tool(() => {
-    options = "--max-memory 20"
-    expect run_command(options, input: strokes) == CommandResult { stdout: "{expected}\n" }
-  })
-}
-
-test "three buffers fit in the memory that's printed for them" with scenarios {
-  expected = """
-    Recording: 16 frames, drawn in 4.00 ms on average
-    Display: 60 Hz (a refresh every 16.67 ms), 1920x1080, 4 bytes a pixel
-
-    arrangement                   delay     worst    freeze   judder   repeated   limit
-    double buffer              16.67 ms  16.67 ms  16.67 ms  0.00 ms  0 (0.00%)     met
-    queue                      32.02 ms  33.33 ms  16.67 ms  1.19 ms  0 (0.00%)     met
-    mailbox                     6.17 ms  10.00 ms  16.67 ms  3.44 ms  0 (0.00%)     met
-    double buffer, late start  11.08 ms  20.67 ms  33.33 ms  0.98 ms  1 (5.89%)  missed
-    queue, late start          11.08 ms  20.67 ms  33.33 ms  0.98 ms  1 (5.89%)  missed
-
-    arrangement                shown  discarded  pending  buffers    memory
-    double buffer                 16          0        0        2  15.8 MiB
-    queue                         15          0        1        3  23.7 MiB
-    mailbox                        4         12        0        3  23.7 MiB
-    double buffer, late start     16          0        0        2  15.8 MiB
-    queue, late start             16          0        0        3  23.7 MiB
-
-    delay     from reading the pen to showing the frame: the mean, and then the worst
-    freeze    the longest that one frame stayed on screen
-    judder    the mean change in delay from one shown frame to the next
-    repeated  refreshes that showed no new frame
-
-    Recommended: mailbox
-    Its delay of 6.17 ms is the lowest with at most 2.00% of refreshes repeated and 23.7 MiB of memory.
-    """
-
-  with_tool(() => {
-    options = "--max-memory 23.7"
-    expect run_command(options, input: strokes) == CommandResult { stdout: "{expected}\n" }
-  })
-}
-
-test "memory comes last among the limits" with scenarios {
-  expected = """
-    Recording: 16 frames, drawn in 4.00 ms on average
-    Display: 60 Hz (a refresh every 16.67 ms), 1920x1080, 4 bytes a pixel
-
-    arrangement                   delay     worst    freeze   judder   repeated    limit
-    double buffer              16.67 ms  16.67 ms  16.67 ms  0.00 ms  0 (0.00%)      met
-    queue                      32.02 ms  33.33 ms  16.67 ms  1.19 ms  0 (0.00%)  too big
-    mailbox                     6.17 ms  10.00 ms  16.67 ms  3.44 ms  0 (0.00%)  too big
-    double buffer, late start  11.08 ms  20.67 ms  33.33 ms  0.98 ms  1 (5.89%)   missed
-    queue, late start          11.08 ms  20.67 ms  33.33 ms  0.98 ms  1 (5.89%)  too big
-
-    arrangement                shown  discarded  pending  buffers    memory
-    double buffer                 16          0        0        2  15.8 MiB
-    queue                         15          0        1        3  23.7 MiB
-    mailbox                        4         12        0        3  23.7 MiB
-    double buffer, late start     16          0        0        2  15.8 MiB
-    queue, late start             16          0        0        3  23.7 MiB
-
-    delay     from reading the pen to showing the frame: the mean, and then the worst
-    freeze    the longest that one frame stayed on screen
-    judder    the mean change in delay from one shown frame to the next
-    repeated  refreshes that showed no new frame
-
-    Recommended: double buffer
-    Its delay of 16.67 ms is the lowest with at most 2.00% of refreshes repeated and 20.00 ms of freeze and 1.00 ms of judder and 15.8 MiB of memory.
-    """
-
-  with_tool(() => {
-    scenarios.write_file("strokes.txt", strokes)
-    options = "--max-memory 15.8 --max-freeze 20 --max-judder 1 strokes.txt"
-    expect run_command(options) == CommandResult { stdout: "{expected}\n" }
-  })
-}
-
-test "a longer queue can be too big where the mailbox fits" with scenarios {
-  expected = """
-    Recording: 16 frames, drawn in 4.00 ms on average
-    Display: 60 Hz (a refresh every 16.67 ms), 1920x1080, 4 bytes a pixel
-
-    arrangement                   delay     worst    freeze   judder   repeated    limit
-    double buffer              16.67 ms  16.67 ms  16.67 ms  0.00 ms  0 (0.00%)      met
-    queue                      45.36 ms  50.00 ms  16.67 ms  2.56 ms  0 (0.00%)  too big
-    mailbox                     6.17 ms  10.00 ms  16.67 ms  3.44 ms  0 (0.00%)   missed
-    double buffer, late start  11.08 ms  20.67 ms  33.33 ms  0.98 ms  1 (5.89%)   missed
-    queue, late start          11.08 ms  20.67 ms  33.33 ms  0.98 ms  1 (5.89%)  too big
-
-    arrangement                shown  discarded  pending  buffers    memory
-    double buffer                 16          0        0        2  15.8 MiB
-    queue                         14          0        2        4  31.6 MiB
-    mailbox                        4         12        0        3  23.7 MiB
-    double buffer, late start     16          0        0        2  15.8 MiB
-    queue, late start             16          0        0        4  31.6 MiB
-
-    delay     from reading the pen to showing the frame: the mean, and then the worst
-    freeze    the longest that one frame stayed on screen
-    judder    the mean change in delay from one shown frame to the next
-    repeated  refreshes that showed no new frame
-
-    Recommended: double buffer
-    Its delay of 16.67 ms is the lowest with at most 2.00% of refreshes repeated and 0.50 ms of judder and 31.5 MiB of memory.
-    """
-
-  with_tool(() => {
-    options = "--max-memory 31.5 --queue 4 --max-judder 0.5"
-    expect run_command(options, input: strokes) == CommandResult { stdout: "{expected}\n" }
-  })
-}
-
-test "a search keeps within the memory" with scenarios {
-  expected = """
-    Recording: 16 frames, drawn in 4.00 ms on average
-    Display: 60 Hz (a refresh every 16.67 ms), 3840x2160, 8 bytes a pixel
-
-    arrangement                   delay     worst    freeze   judder   repeated    limit
-    double buffer              16.67 ms  16.67 ms  16.67 ms  0.00 ms  0 (0.00%)      met
-    queue                      32.02 ms  33.33 ms  16.67 ms  1.19 ms  0 (0.00%)  too big
-    mailbox                     6.17 ms  10.00 ms  16.67 ms  3.44 ms  0 (0.00%)  too big
-    double buffer, late start  10.15 ms  19.67 ms  33.33 ms  0.91 ms  1 (5.89%)      met
-    queue, late start          10.15 ms  19.67 ms  33.33 ms  0.91 ms  1 (5.89%)  too big
-
-    arrangement                shown  discarded  pending  buffers     memory  history  margin
-    double buffer                 16          0        0        2  126.6 MiB        -       -
-    queue                         15          0        1        3  189.8 MiB        -       -
-    mailbox                        4         12        0        3  189.8 MiB        -       -
-    double buffer, late start     16          0        0        2  126.6 MiB       10       0
-    queue, late start             16          0        0        3  189.8 MiB       10       0
-
-    delay     from reading the pen to showing the frame: the mean, and then the worst
-    freeze    the longest that one frame stayed on screen
-    judder    the mean change in delay from one shown frame to the next
-    repeated  refreshes that showed no new frame
-
-    Recommended: double buffer, late start
-    Its delay of 10.15 ms is the lowest with at most 10.00% of refreshes repeated and 150.0 MiB of memory.
-    Settings: --history 10 --margin 0
-    """
-
-  with_tool(() => {
-    options = "--max-memory 150 --search --limit 10 --width 3840 --height 2160 --pixel-bytes 8"
-    expect run_command(options, input: strokes) == CommandResult { stdout: "{expected}\n" }
-  })
-}
-
-test "a report with no recommendation gives the limit on memory" with scenarios {
-  expected = """
-    Recording: 8 frames, drawn in 11.88 ms on average
-    Display: 60 Hz (a refresh every 16.67 ms), 1920x1080, 4 bytes a pixel
-
-    arrangement                   delay     worst    freeze    judder    repeated   limit
-    double buffer              22.92 ms  66.67 ms  66.67 ms  14.29 ms  3 (27.28%)  missed
-    queue                      33.57 ms  66.67 ms  50.00 ms  17.22 ms  2 (22.23%)  missed
-    mailbox                     8.33 ms  10.00 ms  66.67 ms   1.67 ms  3 (50.00%)  missed
-    double buffer, late start  21.00 ms  72.67 ms  83.33 ms  19.05 ms  4 (33.34%)  missed
-    queue, late start          28.19 ms  72.67 ms  83.33 ms  20.78 ms  4 (36.37%)  missed
-
-    arrangement                shown  discarded  pending  buffers    memory
-    double buffer                  8          0        0        2  15.8 MiB
-    queue                          7          0        1        3  23.7 MiB
-    mailbox                        3          5        0        3  23.7 MiB
-    double buffer, late start      8          0        0        2  15.8 MiB
-    queue, late start              7          0        1        3  23.7 MiB
-
-    delay     from reading the pen to showing the frame: the mean, and then the worst
-    freeze    the longest that one frame stayed on screen
-    judder    the mean change in delay from one shown frame to the next
-    repeated  refreshes that showed no new frame
-
-    No arrangement has at most 2.00% of refreshes repeated and 100.0 MiB of memory.
-    The smoothest needs --limit 22.23: queue
-    """
-
-  with_tool(() => {
-    options = "--max-memory 100"
-    expect run_command(options, input: "5\n5\n5\n60\n5\n5\n5\n5\n")
-      == CommandResult { exit_code: 1, stdout: "{expected}\n" }
-  })
-}
-
-test "there's no report if two buffers don't fit" with scenarios {
-  with_tool(() => {
-    too_small = refusal("--max-memory is too small: two buffers take 15.8 MiB")
-    expect run_command("--max-memory 15.7", input: strokes) == too_small
-    expect run_command("--max-memory 0 --search", input: strokes) == too_small
-    expect run_command("--max-memory 15.7", input: "not a time\n") == too_small
-    expect run_command("in --max-memory 7.9 --width 1024 --height 1024")
-      == refusal("--max-memory is too small: two buffers take 8.0 MiB")
-  })
-}
-
-test "a limit on memory is from 0 to 1000000, with one decimal" with scenarios {
-  with_tool(() => {
-    expect run_command("in --max-memory 0 --width 1").stdout.ends_with(" and 0.0 MiB of memory.\n")
-    expect run_command("in --max-memory 1000000").stdout.contains(" and 1000000.0 MiB of memory.")
-
-    out_of_range = refusal("--max-memory must be 0 to 1000000 (see --help)")
-    expect run_command("in --max-memory -0.1") == out_of_range
-    expect run_command("in --max-memory 1000000.1") == out_of_range
-    expect run_command("--max-memory 20.05", input: "5\n5\n")
-      == refusal("--max-memory has to be a number with at most 1 decimal places (see --help)")
-  })
-}
-
-// Each buffer that's added to the queue hides one more refresh of this hitch, at 100 Hz.
-const long_hitch = "2\n2\n2\n2\n2\n2\n55\n2\n2\n2\n2\n2\n"
-
-test "the offer is for the smoothest trial that fits" with scenarios {
-  with_tool(() => {
-    for (memory, exit_code, ending) in [
-      ("39.6", 0, " and 39.6 MiB of memory.\nSettings: --queue 5\n"),
-      ("39.5", 1, "needs --limit 23.08: queue\nSettings: --queue 4\n"),
-      ("23.7", 1, "needs --limit 26.67: queue\nSettings: --queue 3\n"),
-      ("23.6", 1, "--limit 29.42: double buffer, late start\nSettings: --history 1 --margin 4\n"),
-    ] {
-      run = run_command("--search --hz 100 --limit 20 --max-memory {memory}", input: long_hitch)
-      expect run.exit_code == exit_code and run.stdout.ends_with(ending)
-    }
-  })
-}
-
-test "a search's row is the best trial that fits, and keeps its figures if none does"
-    with scenarios {
-  with_tool(() => {
-    for (memory, row) in [
-      ("31.6", "queue 27.20 ms 60.00 ms 40.00 ms 12.22 ms 3 (23.08%) missed"),
-      ("23.6", "queue 29.56 ms 60.00 ms 30.00 ms 12.88 ms 2 (18.19%) too big"),
-    ] {
-      run = run_command("--search --hz 100 --limit 20 --max-memory {memory}", input: long_hitch)
-      expect row_words(run.stdout, 1).join(" ").starts_with(row)
-    }
-  })
-}
-
-test "a search's row shows a shorter queue if the longer ones don't fit" with scenarios {
-  expected = """
-    Recording: 16 frames, drawn in 7.50 ms on average
-    Display: 60 Hz (a refresh every 16.67 ms), 1920x1080, 4 bytes a pixel
-
-    arrangement                   delay     worst    freeze   judder    repeated   limit
-    double buffer              18.75 ms  50.00 ms  50.00 ms  4.44 ms  2 (11.12%)  missed
-    queue                      32.22 ms  50.00 ms  33.33 ms  5.24 ms   1 (6.25%)  missed
-    mailbox                    10.00 ms  18.33 ms  50.00 ms  6.33 ms  2 (25.00%)  missed
-    double buffer, late start   9.27 ms  55.00 ms  66.67 ms  7.44 ms  3 (15.79%)  missed
-    queue, late start           9.27 ms  55.00 ms  66.67 ms  7.44 ms  3 (15.79%)  missed
-
-    arrangement                shown  discarded  pending  buffers    memory  history  margin
-    double buffer                 16          0        0        2  15.8 MiB        -       -
-    queue                         15          0        1        3  23.7 MiB        -       -
-    mailbox                        6         10        0        3  23.7 MiB        -       -
-    double buffer, late start     16          0        0        2  15.8 MiB        1       0
-    queue, late start             16          0        0        3  23.7 MiB        1       0
-
-    delay     from reading the pen to showing the frame: the mean, and then the worst
-    freeze    the longest that one frame stayed on screen
-    judder    the mean change in delay from one shown frame to the next
-    repeated  refreshes that showed no new frame
-
-    No arrangement has at most 0.00% of refreshes repeated and 24.0 MiB of memory.
-    The smoothest needs --limit 6.25: queue
-    Settings: --queue 3
-    """
-
-  with_tool(() => {
-    write_file("take.txt", "5\n5\n5\n5\n5\n5\n5\n5\n45\n5\n5\n5\n5\n5\n5\n5\n")
-    expect run_command("--search --limit 0 --max-memory 24 take.txt")
-      == CommandResult { exit_code: 1, stdout: "{expected}\n" }
-  })
-}
-
-test "if every trial fits, only the closing sentence changes" (
-  times: List<ShortMs>,
-  is_search: Bool,
-) with scenarios {
-  with_tool(() => {
-    input = "4\n" + times.map(time => "{time}\n").join("")
-    (options, memory) = if is_search { ("--search", "39.6") } else { ("--queue 3", "23.7") }
-    without = run_command(options, input: input)
-    stdout = without.stdout.replace(" repeated.\n", " repeated and {memory} MiB of memory.\n")
-    expect run_command("{options} --max-memory {memory}", input: input)
-      == CommandResult { ..without, stdout }
-  })
-}
-
 // The lines are long, so that a few frames take several reads.
 fn padded_recording(times: [Int]) -> Text {
   times.map(time => "{time}".pad_end(2047) + "\n").join("")

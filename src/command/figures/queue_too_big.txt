@@ -1,0 +1,16 @@
+Recording: 16 frames, drawn in 4.00 ms on average
+Display: 60 Hz (a refresh every 16.67 ms), 1920x1080, 4 bytes a pixel
+
+arrangement                   delay     worst    freeze   judder   repeated    limit
+double buffer              16.67 ms  16.67 ms  16.67 ms  0.00 ms  0 (0.00%)      met
+queue                      45.36 ms  50.00 ms  16.67 ms  2.56 ms  0 (0.00%)  too big
+mailbox                     6.17 ms  10.00 ms  16.67 ms  3.44 ms  0 (0.00%)   missed
+double buffer, late start  11.08 ms  20.67 ms  33.33 ms  0.98 ms  1 (5.89%)   missed
+queue, late start          11.08 ms  20.67 ms  33.33 ms  0.98 ms  1 (5.89%)  too big
+
+arrangement                shown  discarded  pending  buffers    memory
+double buffer                 16          0        0        2  15.8 MiB
+queue                         14          0        2        4  31.6 MiB
+mailbox                        4         12        0        3  23.7 MiB
+double buffer, late start     16          0        0        2  15.8 MiB
+queue, late start             16          0        0        4  31.6 MiB
