@@ -2,7 +2,7 @@
 import sim
 import server/scenarios { CommandResult, run_command, start_command, write_file }
 
-fn with_tool(scene: fn()) {
+pub fn with_tool(scene: fn()) {
   scenarios.run(main, autostart: false, files: [("in", "# a stroke\r\n4\r\n\r\n12.5\r\n3")], scene)
 }
 
@@ -49,38 +49,6 @@ test "a recording comes from a file or from standard input" with scenarios {
   })
 }
 
-test "the options reach the replay" with scenarios {
-  with_tool(() => {
-    // Without --history, the first frame would keep all ten from starting late.
-    input = "9.5\n" + "2\n".repeat(9)
-    report = run_command("--hz 100 --history 1 --margin 0.5 --queue 4", input: input).stdout
-    expect report.contains("double buffer, late start   4.00 ms")
-    expect report.contains(
-      "queue                          8          0        2        4  31.6 MiB"
-    )
-  })
-}
-
-test "the defaults are the documented ones" with scenarios {
-  with_tool(() => {
-    // The hitch is forgotten partway through, so the length of the history shows.
-    input = "15\n" + "2\n".repeat(40)
-    defaults = "--limit 2 --hz 60 --queue 3 --history 30 --margin 1"
-    viewport = "--width 1920 --height 1080 --pixel-bytes 4"
-    stated = run_command("{defaults} {viewport}", input: input)
-    expect stated.exit_code == 0 and run_command("", input: input) == stated
-  })
-}
-
-test "an option that's out of range is refused" with scenarios {
-  with_tool(() => {
-    expect run_command("in --hz 0") == refusal("--hz must be 1 to 10000 (see --help)")
-    expect run_command("in --limit 101") == refusal("--limit must be 0 to 100 (see --help)")
-    expect run_command("in --queue 2") == refusal("--queue must be 3 to 16 (see --help)")
-    expect run_command("in --width 0") == refusal("--width must be 1 to 1000000 (see --help)")
-  })
-}
-
 test "a bad recording gets no report" with scenarios {
   with_tool(() => {
     expect run_command("x") == refusal("\"x\": no such file or folder")
@@ -100,51 +68,6 @@ test "a long line is read to its end" with scenarios {
     expect run_command("", input: "4 #{gap}9\n{gap}12.5\n3") == run_command("in")
     expect run_command("", input: "4\n5{gap}6")
       == refusal("line 2: expected one drawing time in milliseconds, such as 4.25")
-  })
-}
-
-test "a report that can't be written is an error" with scenarios {
-  with_tool(() => {
-    process = start_command("in")
-    process.close_output()
-    expect process.wait_for_exit(1m) == 3
-
-    // There's no report to warn about, though the last line has no ending.
-    expect process.stderr().starts_with("framequeue: the report was lost: ")
-    expect process.stderr().lines().size == 1
-  })
-}
-
-test "help that can't be written is an error" with scenarios {
-  with_tool(() => {
-    process = start_command(each("--help", "-h"))
-    process.close_output()
-    expect process.wait_for_exit(1m) == 3
-    expect process.stderr().starts_with("framequeue: the help was lost: ")
-  })
-}
-
-test "the help has the new options, and every default" with scenarios {
-  with_tool(() => {
-    help = run_command("--help").stdout
-    expect help.contains("\n  --search ")
-    for (option, default) in [
-      ("limit", "2.00"),
-      ("max-freeze", "off"),
-      ("max-judder", "off"),
-      ("max-memory", "off"),
-      ("hz", "60.000"),
-      ("queue", "3"),
-      ("history", "30"),
-      ("margin", "1"),
-      ("width", "1920"),
-      ("height", "1080"),
-      ("pixel-bytes", "4"),
-    ] {
-      expect help.lines().any(line => {
-        line.starts_with("  --{option} ") and line.contains("({default} by default)")
-      })
-    }
   })
 }
 
