@@ -103,7 +103,7 @@ fn modeled(arrangement: Arrangement, times: [Int], rules: model.Rules) -> Outcom
       worst_delay: delays.max() else panic("a frame is shown"),
       refreshes: pictures.size,
       repeats: is_repeat.count(repeated => repeated),
-      longest_hold: holds.max() else panic("a frame is shown"),
+      freeze: holds.max() else panic("a frame is shown"),
       judder: if changes.is_empty() { 0 } else { changes.sum() / changes.size },
     },
   }

@@ -5,7 +5,7 @@ import system { FileTime }
 import ./comparison { Comparison, TooLong }
 import ./display { Display, Hertz, PixelBytes, Pixels }
 import ./forecast { History }
-import ./recommend { Limit, Limits, MemoryLimit, TimeLimit }
+import ./recommend { ShareLimit, Limits, MemoryLimit, TimeLimit }
 import ./recording
 import ./report
 import ./search { Margin, QueueBuffers }
@@ -15,7 +15,7 @@ import ./units { ticks_per_refresh }
 // the one with the least pen lag that's smooth enough. Exits with 1 if none is.
 data Options {
   file: cli.FileOrDash?,  // one drawing time on each line, in ms (default: standard input)
-  limit: Limit = 2,  // the share of refreshes that may repeat a frame
+  limit: ShareLimit = 2,  // the share of refreshes that may repeat a frame
   max_freeze: TimeLimit?,  // the longest that a frame may stay on screen (off by default)
   max_judder: TimeLimit?,  // the most that the delay may change, on average (off by default)
   max_memory: MemoryLimit?,  // the most memory that the buffers may take (off by default)

@@ -10,10 +10,10 @@ pub spec fn delay_of(showing: Showing) -> Int { showing.at - showing.frame.began
 pub data Reading {
   mean_delay: Ticks,  // From the start of a frame's drawing to the refresh that first shows it.
   worst_delay: Ticks,
-  refreshes: Int,       // From the one that shows the first frame to the one that shows the last.
-  repeats: Int,         // The refreshes among those that showed no new frame.
-  longest_hold: Ticks,  // The longest that one frame stayed on screen.
-  judder: Ticks,        // The mean change in delay from one shown frame to the next.
+  refreshes: Int,  // From the one that shows the first frame to the one that shows the last.
+  repeats: Int,    // The refreshes among those that showed no new frame.
+  freeze: Ticks,   // The longest that one frame stayed on screen.
+  judder: Ticks,   // The mean change in delay from one shown frame to the next.
 } where 0 <= repeats < refreshes
 
 // The measurements that decide the recommendation.
@@ -26,7 +26,7 @@ pub spec fn measures(reading: Reading, showings: [Showing], period: Period) -> B
   reading.mean_delay == showings.sum(showing => delay_of(showing)) / showings.size
     and reading.refreshes == refreshes.size
     and reading.repeats == refreshes.count(refresh => not with_new_frame.has(refresh))
-    and reading.longest_hold == max(longest_gap_of(showings), period)
+    and reading.freeze == max(longest_gap_of(showings), period)
     and reading.judder == total_change_of(showings) / max(showings.size - 1, 1)
 }
 
@@ -122,7 +122,7 @@ pub fn Meter.reading(self) -> Reading? {
     worst_delay: @worst_delay,
     refreshes,
     repeats: refreshes - @frames,
-    longest_hold: max(@longest_gap, @period),  // The last frame is held for one refresh.
+    freeze: max(@longest_gap, @period),  // The last frame is held for one refresh.
     judder: if @frames == 1 { 0 } else { @total_change / (@frames - 1) },
   }
 }

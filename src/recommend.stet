@@ -7,7 +7,7 @@ import ./trial { Arrangement }
 import ./units { PrintedMs, Ticks }
 
 pub type Percent = Decimal(2)
-pub type Limit = Percent where 0 <= it <= 100
+pub type ShareLimit = Percent where 0 <= it <= 100
 
 pub const max_time_limit: PrintedMs = 3_600_000
 pub type TimeLimit = PrintedMs where 0 <= it <= max_time_limit
@@ -17,13 +17,13 @@ pub type MemoryLimit = PrintedMib where 0 <= it <= 1_000_000
 pub data Limits {
   freeze: PrintedMs? = none,
   judder: PrintedMs? = none,
-  share: Limit,
+  share: ShareLimit,
   memory: MemoryLimit? = none,
 }
 
 // The limits on smoothness in the user's own terms, with none of the code's rounding.
 spec fn is_within(seen: Reading, limits: Limits, display: Display) -> Bool {
-  time_is_within(seen.longest_hold, limits.freeze, display)
+  time_is_within(seen.freeze, limits.freeze, display)
     and time_is_within(seen.judder, limits.judder, display)
     and share_is_within(seen, limits.share)
 }
@@ -34,7 +34,7 @@ spec fn time_is_within(time: Ticks, limit: PrintedMs?, display: Display) -> Bool
   time < (most.units * 10_000 + 5000) * display.hz.units
 }
 
-spec fn share_is_within(seen: Reading, limit: Limit) -> Bool {
+spec fn share_is_within(seen: Reading, limit: ShareLimit) -> Bool {
   seen.repeats * 100 * 100 <= limit.units * seen.refreshes
 }
 
@@ -48,7 +48,7 @@ pub spec fn has_room_for(buffers: BufferCount, limits: Limits, display: Display)
 // This rounds up, so it's also the lowest limit that would be met.
 pub fn repeated_share(seen: Reading) -> Percent {
   claim 0 <= result <= 100
-  claim every limit: Limit { share_is_within(seen, limit) == (result <= limit) }
+  claim every limit: ShareLimit { share_is_within(seen, limit) == (result <= limit) }
 
   Percent.units((seen.repeats * 10_000).ceil_div(seen.refreshes))
 }
@@ -59,7 +59,7 @@ pub fn needs(seen: Reading, limits: Limits, display: Display) -> Limits {
   claim result.memory == limits.memory
 
   Limits {
-    freeze: limits.freeze.map(limit => max(limit, display.printed(seen.longest_hold))),
+    freeze: limits.freeze.map(limit => max(limit, display.printed(seen.freeze))),
     judder: limits.judder.map(limit => max(limit, display.printed(seen.judder))),
     share: max(limits.share, repeated_share(seen)),
     memory: limits.memory,

@@ -15,7 +15,7 @@ fn outcome(
     worst_delay: delay,
     refreshes,
     repeats,
-    longest_hold: 10,
+    freeze: 10,
     judder: 0,
   }
 
@@ -25,14 +25,14 @@ fn outcome(
 
 fn Outcome.with_ms(self, freeze: Int, judder: Int) -> Outcome {
   ms = screen.ticks(units.millisecond)
-  Outcome { ..self, seen: Reading { ..@seen, longest_hold: freeze * ms, judder: judder * ms } }
+  Outcome { ..self, seen: Reading { ..@seen, freeze: freeze * ms, judder: judder * ms } }
 }
 
 fn smoothest(outcomes: [Outcome], limits: Limits) -> Arrangement {
   best(outcomes, limits, screen).trial.arrangement
 }
 
-fn recommended(outcomes: [Outcome], share: Limit) -> Arrangement? {
+fn recommended(outcomes: [Outcome], share: ShareLimit) -> Arrangement? {
   chosen = best(outcomes, Limits { share }, screen)
   if meets(chosen.seen, Limits { share }, screen) { chosen.trial.arrangement } else { none }
 }

@@ -29,14 +29,8 @@ test "a queue hides a hitch that two buffers show" {
   times = [2, 2, 2, 15, 2, 2]
 
   // These begin at 0, 10, 20, 30, 50 and 60, and appear at 10, 20, 30, 50, 60 and 70.
-  expect play(:double, times).seen == Reading {
-    mean_delay: 11,
-    worst_delay: 20,
-    refreshes: 7,
-    repeats: 1,
-    longest_hold: 20,
-    judder: 4,
-  }
+  expect play(:double, times).seen
+    == Reading { mean_delay: 11, worst_delay: 20, refreshes: 7, repeats: 1, freeze: 20, judder: 4 }
 
   queued = play(:queue, times)
   expect queued.seen.repeats == 0 and queued.shown == 5 and queued.pending == 1

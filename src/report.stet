@@ -54,7 +54,7 @@ fn smoothness_table(outcomes: [Outcome], display: Display, limits: Limits) -> Te
     [
       time_text(seen.mean_delay, display),
       time_text(seen.worst_delay, display),
-      time_text(seen.longest_hold, display),
+      time_text(seen.freeze, display),
       time_text(seen.judder, display),
       "{seen.repeats} ({repeated_share(seen)}%)",
       verdict(outcome, display, limits),
