@@ -218,5 +218,5 @@ fn main() -> u8 {
     )
   }
 
-  if recommend.meets(best.seen, limits, display) { 0 } else { 1 }
+  if recommend.verdict(best, limits, display) is :met { 0 } else { 1 }
 }

@@ -21,8 +21,16 @@ pub data Limits {
   memory: MemoryLimit? = none,
 }
 
-// The limits on smoothness in the user's own terms, with none of the code's rounding.
-spec fn is_within(seen: Reading, limits: Limits, display: Display) -> Bool {
+// How an outcome stands against all the limits. One that's too big is so however smooth it is.
+pub type Verdict = met | missed | too_big
+
+// All the limits in the user's own terms, with none of the code's rounding.
+spec fn is_within(outcome: Outcome, limits: Limits, display: Display) -> Bool {
+  has_room_for(outcome.trial.buffers, limits, display)
+    and is_smooth_enough(outcome.seen, limits, display)
+}
+
+spec fn is_smooth_enough(seen: Reading, limits: Limits, display: Display) -> Bool {
   time_is_within(seen.freeze, limits.freeze, display)
     and time_is_within(seen.judder, limits.judder, display)
     and share_is_within(seen, limits.share)
@@ -55,7 +63,8 @@ pub fn repeated_share(seen: Reading) -> Percent {
 
 // The limits in force, each raised to the printed figure if that's greater. Memory is never raised.
 pub fn needs(seen: Reading, limits: Limits, display: Display) -> Limits {
-  claim is_within(seen, result, display)
+  claim is_smooth_enough(seen, result, display)
+  claim (result == limits) == is_smooth_enough(seen, limits, display)
   claim result.memory == limits.memory
 
   Limits {
@@ -66,18 +75,19 @@ pub fn needs(seen: Reading, limits: Limits, display: Display) -> Limits {
   }
 }
 
-// Whether it's smooth enough. Memory is judged by `fits`.
-pub fn meets(seen: Reading, limits: Limits, display: Display) -> Bool {
-  claim result == is_within(seen, limits, display)
-
-  needs(seen, limits, display) == limits
-}
-
 pub fn fits(buffers: BufferCount, limits: Limits, display: Display) -> Bool {
   claim result == has_room_for(buffers, limits, display)
 
   most = limits.memory else return true
   display.printed_memory(buffers) <= most
+}
+
+pub fn verdict(outcome: Outcome, limits: Limits, display: Display) -> Verdict {
+  claim (result is :met) == is_within(outcome, limits, display)
+  claim (result is :too_big) == not has_room_for(outcome.trial.buffers, limits, display)
+
+  if not fits(outcome.trial.buffers, limits, display) { return :too_big }
+  if needs(outcome.seen, limits, display) == limits { :met } else { :missed }
 }
 
 // The least of these is the best. They're compared a field at a time.
@@ -122,16 +132,17 @@ pub fn best(outcomes: [Outcome], limits: Limits, display: Display) -> Outcome {
   claim has_room_for(result.trial.buffers, limits, display)
     == any other in outcomes { has_room_for(other.trial.buffers, limits, display) }
 
-  // If anything that fits meets the limits then this does, with a delay that's no greater.
+  // If anything meets all the limits then this does, with a delay that's no greater.
   claim every other in outcomes {
-    if has_room_for(other.trial.buffers, limits, display)
-        and is_within(other.seen, limits, display) {
-      is_within(result.seen, limits, display) and result.seen.mean_delay <= other.seen.mean_delay
+    if is_within(other, limits, display) {
+      is_within(result, limits, display) and result.seen.mean_delay <= other.seen.mean_delay
     }
   }
 
   // Someone who allows no repeats is never sent to an arrangement that had one.
-  claim if limits.share == 0 and meets(result.seen, limits, display) { result.seen.repeats == 0 }
+  claim if limits.share == 0 and is_smooth_enough(result.seen, limits, display) {
+    result.seen.repeats == 0
+  }
 
   outcomes.min_by(outcome => rank(outcome, limits, display)) else panic("there are outcomes")
 }
@@ -143,21 +154,18 @@ pub proof fn offer_is_met(outcomes: [Outcome], limits: Limits, display: Display)
   claim if best(outcomes, limits, display) returns smoothest
       and needs(smoothest.seen, limits, display) returns offered
       and best(outcomes, offered, display) returns again {
-    again.trial == smoothest.trial and is_within(again.seen, offered, display)
+    again.trial == smoothest.trial and is_smooth_enough(again.seen, offered, display)
   }
 }
 
-// Nothing that fits meets those limits if any one that was raised is any lower.
+// Nothing meets those limits if any one that was raised is any lower.
 pub proof fn offer_is_lowest(outcomes: [Outcome], limits: Limits, lower: Limits, display: Display) {
   require not outcomes.is_empty()
 
   claim if best(outcomes, limits, display) returns smoothest
       and needs(smoothest.seen, limits, display) returns offered
       and lowers_one(limits, offered, lower) {
-    every outcome in outcomes {
-      not (has_room_for(outcome.trial.buffers, lower, display)
-        and is_within(outcome.seen, lower, display))
-    }
+    every outcome in outcomes { not is_within(outcome, lower, display) }
   }
 }
 

@@ -34,7 +34,7 @@ fn smoothest(outcomes: [Outcome], limits: Limits) -> Arrangement {
 
 fn recommended(outcomes: [Outcome], share: ShareLimit) -> Arrangement? {
   chosen = best(outcomes, Limits { share }, screen)
-  if meets(chosen.seen, Limits { share }, screen) { chosen.trial.arrangement } else { none }
+  if verdict(chosen, Limits { share }, screen) is :met { chosen.trial.arrangement } else { none }
 }
 
 test "a looser limit buys a lower delay" {
@@ -64,8 +64,9 @@ test "a tie within an arrangement goes to fewer buffers, then history, then marg
 }
 
 test "one repeat in a long recording isn't rounded away" {
-  seen = outcome(:double, 2, 17, 1, refreshes: 1_000_000).seen
-  expect repeated_share(seen) == 0.01 and not meets(seen, Limits { share: 0 }, screen)
+  long = outcome(:double, 2, 17, 1, refreshes: 1_000_000)
+  expect repeated_share(long.seen) == 0.01
+  expect verdict(long, Limits { share: 0 }, screen) == :missed
 }
 
 test "of the equally smooth, the nearest miss is the one that its limit would recommend" {

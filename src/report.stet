@@ -2,7 +2,7 @@
 import unicode { Align }
 import ./comparison { Results }
 import ./display { Display }
-import ./recommend { Limits, fits, max_time_limit, meets, needs, repeated_share }
+import ./recommend { Limits, Verdict, max_time_limit, needs, repeated_share, verdict }
 import ./replay { Outcome }
 import ./trial { Trial }
 import ./units { Milliseconds, Ticks, ticks_per_refresh }
@@ -29,7 +29,7 @@ pub fn text(
     smoothness_table(rows, display, limits),
     frames_table(rows, display, is_search),
     "{legend}\n",
-    if meets(best.seen, limits, display) {
+    if verdict(best, limits, display) is :met {
       recommendation(best, display, limits)
     } else {
       nearest_miss(best, display, limits)
@@ -57,14 +57,15 @@ fn smoothness_table(outcomes: [Outcome], display: Display, limits: Limits) -> Te
       time_text(seen.freeze, display),
       time_text(seen.judder, display),
       "{seen.repeats} ({repeated_share(seen)}%)",
-      verdict(outcome, display, limits),
+      verdict_text(verdict(outcome, limits, display)),
     ]
   })
 }
 
-fn verdict(outcome: Outcome, display: Display, limits: Limits) -> Text {
-  if not fits(outcome.trial.buffers, limits, display) { return "too big" }
-  if meets(outcome.seen, limits, display) { "met" } else { "missed" }
+table verdict_text(judged: Verdict) -> Str {
+  :met     => "met"
+  :missed  => "missed"
+  :too_big => "too big"
 }
 
 fn frames_table(outcomes: [Outcome], display: Display, is_search: Bool) -> Text {
