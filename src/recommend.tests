@@ -69,7 +69,7 @@ test "one repeat in a long recording isn't rounded away" {
   expect verdict(long, Limits { share: 0 }, screen) == :missed
 }
 
-test "of the equally smooth, the nearest miss is the one that its limit would recommend" {
+test "a tie for the smoothest goes to the one that its limit would recommend" {
   outcomes = [outcome(:double, 2, 9, 3), outcome(:queue, 3, 6, 3), outcome(:late_double, 2, 6, 3)]
   expect smoothest(outcomes, Limits { share: 0 }) == :late_double
   expect recommended(outcomes, 3) == :late_double

@@ -14,6 +14,8 @@ const legend = """
   repeated  refreshes that showed no new frame
   """
 
+data Column { heading: Text, cells: List<Text> }
+
 pub fn text(
   results: Results,
   display: Display,
@@ -24,19 +26,21 @@ pub fn text(
   proved require recommend.has_every_arrangement(results.outcomes)
 
   rows = recommend.best_of_each(results.outcomes, limits, display)
+  var frames = frame_columns(rows, display), closing = advice(best, display, limits)
+  if is_search {
+    frames += late_start_columns(rows, display)
+    closing += settings_line(best.trial, display)
+  }
+
   parts = [
     heading(results, display),
-    smoothness_table(rows, display, limits),
-    frames_table(rows, display, is_search),
+    table_text(rows, smoothness_columns(rows, display, limits)),
+    table_text(rows, frames),
     "{legend}\n",
-    if verdict(best, limits, display) is :met {
-      recommendation(best, display, limits)
-    } else {
-      nearest_miss(best, display, limits)
-    },
+    closing,
   ]
 
-  parts.join("\n") + if is_search { settings_line(best.trial, display) } else { "" }
+  parts.join("\n")
 }
 
 fn heading(results: Results, display: Display) -> Text {
@@ -47,19 +51,15 @@ fn heading(results: Results, display: Display) -> Text {
     + "{display.width}x{display.height}, {display.pixel_bytes.with_noun("byte", "bytes")} a pixel\n"
 }
 
-fn smoothness_table(outcomes: [Outcome], display: Display, limits: Limits) -> Text {
-  header: List<Text> = ["arrangement", "delay", "worst", "freeze", "judder", "repeated", "limit"]
-  format(header, outcomes, outcome => {
-    seen = outcome.seen
-    [
-      time_text(seen.mean_delay, display),
-      time_text(seen.worst_delay, display),
-      time_text(seen.freeze, display),
-      time_text(seen.judder, display),
-      "{seen.repeats} ({repeated_share(seen)}%)",
-      verdict_text(verdict(outcome, limits, display)),
-    ]
-  })
+fn smoothness_columns(rows: [Outcome], display: Display, limits: Limits) -> List<Column> {
+  [
+    column("delay", rows, row => time_text(row.seen.mean_delay, display)),
+    column("worst", rows, row => time_text(row.seen.worst_delay, display)),
+    column("freeze", rows, row => time_text(row.seen.freeze, display)),
+    column("judder", rows, row => time_text(row.seen.judder, display)),
+    column("repeated", rows, row => "{row.seen.repeats} ({repeated_share(row.seen)}%)"),
+    column("limit", rows, row => verdict_text(verdict(row, limits, display))),
+  ]
 }
 
 table verdict_text(judged: Verdict) -> Str {
@@ -68,35 +68,58 @@ table verdict_text(judged: Verdict) -> Str {
   :too_big => "too big"
 }
 
-fn frames_table(outcomes: [Outcome], display: Display, is_search: Bool) -> Text {
-  var header: List<Text> = ["arrangement", "shown", "discarded", "pending", "buffers", "memory"]
-  if is_search { header += ["history", "margin"] }
-
-  format(header, outcomes, outcome => {
-    cells: List<Text> = [
-      "{outcome.shown}",
-      "{outcome.discarded}",
-      "{outcome.pending}",
-      "{outcome.trial.buffers}",
-      "{display.printed_memory(outcome.trial.buffers)} MiB",
-    ]
-
-    if is_search { cells + late_start_cells(outcome.trial, display) } else { cells }
-  })
+fn frame_columns(rows: [Outcome], display: Display) -> List<Column> {
+  [
+    column("shown", rows, row => "{row.shown}"),
+    column("discarded", rows, row => "{row.discarded}"),
+    column("pending", rows, row => "{row.pending}"),
+    column("buffers", rows, row => "{row.trial.buffers}"),
+    column("memory", rows, row => "{display.printed_memory(row.trial.buffers)} MiB"),
+  ]
 }
 
-fn late_start_cells(trial: Trial, display: Display) -> List<Text> {
-  late = trial.late else return ["-", "-"]
-  ["{late.history}", margin_text(late.margin, display)]
+fn late_start_columns(rows: [Outcome], display: Display) -> List<Column> {
+  [
+    column("history", rows, row => {
+      if row.trial.late is some(late) { "{late.history}" } else { "-" }
+    }),
+    column("margin", rows, row => {
+      if row.trial.late is some(late) { margin_text(late.margin, display) } else { "-" }
+    }),
+  ]
 }
 
-fn recommendation(chosen: Outcome, display: Display, limits: Limits) -> Text {
+fn column(title: Str, rows: [Outcome], cell: fn(Outcome) -> Text) -> Column {
+  Column { heading: title, cells: rows.map(row => cell(row)) }
+}
+
+// Lays out the columns, after one that names each row's arrangement.
+fn table_text(rows: [Outcome], figures: [Column]) -> Text {
+  var columns: List<Column> = [column("arrangement", rows, row => row.trial.arrangement.title)]
+  columns.extend(figures)
+
+  var lines: List<List<Text>> = [columns.map(each => each.heading)]
+  for at in 0..rows.size { lines.push(columns.map(each => each.cells[at])) }
+
+  alignments = List.filled_by(columns.size, at => if at == 0 { Align.left } else { Align.right })
+  unicode.format_table(lines, alignments)
+}
+
+fn advice(best: Outcome, display: Display, limits: Limits) -> Text {
+  if verdict(best, limits, display) is :met {
+    recommendation_text(best, display, limits)
+  } else {
+    smoothest_text(best, display, limits)
+  }
+}
+
+fn recommendation_text(chosen: Outcome, display: Display, limits: Limits) -> Text {
   "Recommended: {chosen.trial.arrangement.title}\n"
     + "Its delay of {time_text(chosen.seen.mean_delay, display)} is the lowest "
     + "with {limits_text(limits)}.\n"
 }
 
-fn nearest_miss(smoothest: Outcome, display: Display, limits: Limits) -> Text {
+fn smoothest_text(smoothest: Outcome, display: Display, limits: Limits) -> Text {
   "No arrangement has {limits_text(limits)}.\n"
     + "The smoothest needs {offer(limits, needs(smoothest.seen, limits, display))}: "
     + "{smoothest.trial.arrangement.title}\n"
@@ -138,17 +161,6 @@ fn settings_line(trial: Trial, display: Display) -> Text {
   }
 
   if options.is_empty() { "" } else { "Settings:{options}\n" }
-}
-
-// Lays out a row for each outcome, which begins with its arrangement's title.
-fn format(take header: List<Text>, outcomes: [Outcome], cells: fn(Outcome) -> List<Text>) -> Text {
-  alignments = List.filled_by(header.size, at => if at == 0 { Align.left } else { Align.right })
-  var rows: List<List<Text>> = [header]
-  for outcome in outcomes {
-    rows.push(["{outcome.trial.arrangement.title}"] + cells(outcome))
-  }
-
-  unicode.format_table(rows, alignments)
 }
 
 fn time_text(time: Ticks, display: Display) -> Text { "{display.printed(time)} ms" }
