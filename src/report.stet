@@ -137,14 +137,14 @@ fn limits_text(limits: Limits) -> Text {
 // The options that have to be raised. None is offered if one of them would be refused.
 fn offer(given: Limits, needed: Limits) -> Text {
   var options = List<Text>()
-  if needed.freeze != given.freeze and needed.freeze is some(freeze) {
-    if freeze > max_time_limit { return "more than --max-freeze allows" }
-    options.push("--max-freeze {freeze}")
-  }
-
-  if needed.judder != given.judder and needed.judder is some(judder) {
-    if judder > max_time_limit { return "more than --max-judder allows" }
-    options.push("--max-judder {judder}")
+  for (option, limit, need) in [
+    ("--max-freeze", given.freeze, needed.freeze),
+    ("--max-judder", given.judder, needed.judder),
+  ] {
+    if need != limit and need is some(ms) {
+      if ms > max_time_limit { return "more than {option} allows" }
+      options.push("{option} {ms}")
+    }
   }
 
   if needed.share != given.share { options.push("--limit {needed.share}") }
@@ -154,13 +154,14 @@ fn offer(given: Limits, needed: Limits) -> Text {
 
 // The options that run this trial without a search. It's empty if the trial uses none.
 fn settings_line(trial: Trial, display: Display) -> Text {
-  var options = ""
-  if trial.arrangement.buffers is none { options += " --queue {trial.buffers}" }
+  var options = List<Text>()
+  if trial.arrangement.uses_queue_setting() { options.push("--queue {trial.buffers}") }
   if trial.late is some(late) {
-    options += " --history {late.history} --margin {margin_text(late.margin, display)}"
+    options.push("--history {late.history}")
+    options.push("--margin {margin_text(late.margin, display)}")
   }
 
-  if options.is_empty() { "" } else { "Settings:{options}\n" }
+  if options.is_empty() { "" } else { "Settings: {options.join(" ")}\n" }
 }
 
 fn time_text(time: Ticks, display: Display) -> Text { "{display.printed(time)} ms" }

@@ -11,6 +11,9 @@ pub table Arrangement | title: Str                  | buffers: BufferCount? | ke
   late_queue          | "queue, late start"         | none                  | :every_frame | true
 }
 
+// Whether --queue sets its number of buffers.
+pub fn Arrangement.uses_queue_setting(self) -> Bool { @buffers is none }
+
 // An arrangement, with just the settings that it uses.
 pub data Trial { arrangement: Arrangement, buffers: BufferCount, late: LateStart? }
   where buffers == (arrangement.buffers else buffers), (late is not none) == arrangement.starts_late
