@@ -6,7 +6,7 @@
 import ./forecast { Prediction }
 import ./late_start { OpenRefreshes }
 import ./meter { Meter, Reading, Showing, measures }
-import ./swap_chain { SwapChain, blank }
+import ./swap_chain { Frame, SwapChain, blank }
 import ./timeline { Drawing, Pipeline, finish_of, first_chance, is_due_at, refresh_from, was_drawn }
 import ./trial { Trial }
 import ./units { DrawTime, Period, Ticks, periods_between, round_up, second }
@@ -21,7 +21,7 @@ pub type Replay {
   period: Period,
   chain: SwapChain,
   meter: Meter,
-  now: Ticks = 0,  // When the last frame was finished.
+  now: Ticks = 0,  // When the latest frame was finished, or will be.
   next_refresh: Ticks,
   pub readonly drawings: ProofOnly<List<Drawing>> = proof_only([]),
 }
@@ -71,10 +71,16 @@ pub type Replay {
 
   // The frame that's being drawn will take the first open refresh that it's finished for.
   claim if @chain.drawing is some(frame) {
-    finished = refresh_from(max(@now, frame.began_at + 1), @period)
-    @next_refresh <= finished
-      and is_due_at(max(finished, first_open(@chain, @next_refresh, @period)), frame, @drawings)
+    earliest = earliest_refresh(frame, @now, @period)
+    @next_refresh <= earliest
+      and is_due_at(max(earliest, first_open(@chain, @next_refresh, @period)), frame, @drawings)
   }
+
+// The first refresh that could show this frame if no other were waiting. The `+ 1` is for a frame
+// that takes no time: if it begins at a refresh, that refresh has already happened.
+spec fn earliest_refresh(frame: Frame, finished_at: Int, period: Period) -> Int {
+  refresh_from(max(finished_at, frame.began_at + 1), period)
+}
 
 // The first refresh that no waiting frame would keep from a new one.
 spec fn first_open(chain: SwapChain, next_refresh: Int, period: Period) -> Int {
@@ -147,6 +153,9 @@ pub fn Replay.draw(edit self, prediction: Prediction?, time: DrawTime) {
   begin = @begin_time(prediction)
   @refresh_through(begin)
   @begin_frame(begin, time)
+
+  // `now` has moved on to when the frame finishes. Stop a tick short of that, since a frame that
+  // finishes exactly at a refresh makes it.
   @refresh_through(@now - 1)
   @finish_frame()
 }
@@ -166,9 +175,9 @@ fn Replay.begin_frame(edit self, begin: Ticks, time: DrawTime) {
   @now = begin + time
 
   spec drawing = Drawing { frame: @chain.drawing else blank, time, due }
-  spec finished = refresh_from(begin + max(time, 1), @period)
-  proof periods_between(finished, @next_refresh, @period)
-  prove due == max(finished, first_open(@chain, @next_refresh, @period))
+  spec earliest = earliest_refresh(drawing.frame, @now, @period)
+  proof periods_between(earliest, @next_refresh, @period)
+  prove due == max(earliest, first_open(@chain, @next_refresh, @period))
   prove every showing in @meter.showings { showing.at <= begin } by {
     periods_between(showing.at, @next_refresh, @period)
   }
@@ -183,8 +192,8 @@ fn Replay.finish_frame(edit self) {
   claim @chain.drawing is none and @chain.waiting.size > 0
   claim @pipeline() == old @pipeline()
 
-  spec finished = refresh_from(max(@now, (@chain.drawing else blank).began_at + 1), @period)
-  prove @next_refresh == finished
+  spec earliest = earliest_refresh(@chain.drawing else blank, @now, @period)
+  prove @next_refresh == earliest
   @chain.finish_frame()
 }
 
@@ -226,9 +235,12 @@ fn Replay.refresh_through(edit self, time: Ticks) {
   claim @chain.free.size >= old @chain.free.size
   claim if old @next_refresh <= time and old @chain.waiting.size > 0 { @chain.free.size > 0 }
 
+  // `finish` runs just the next refresh, and has to know what it shows.
   claim if time == old @next_refresh { @meter.showings == old @final_showings() }
 
   while @next_refresh <= time {
+    // This carries that last claim through the loop, which then runs just once. Before the refresh,
+    // the final showings are still to come, and after it the meter has them.
     invariant if time == old @next_refresh {
       @next_refresh >= time
         and old @final_showings()
@@ -239,8 +251,8 @@ fn Replay.refresh_through(edit self, time: Ticks) {
       // No frame is due at a refresh that's skipped.
       spec skipped_from = @next_refresh
       @next_refresh = round_up(time + 1, @period)
-      spec finished = refresh_from(max(@now, (@chain.drawing else blank).began_at + 1), @period)
-      proof periods_between(finished, @next_refresh, @period)
+      spec earliest = earliest_refresh(@chain.drawing else blank, @now, @period)
+      proof periods_between(earliest, @next_refresh, @period)
       prove every at, drawing in @drawings {
         drawing.due < skipped_from or (at + 1 == @chain.begun and drawing.due >= @next_refresh)
       }
