@@ -1,7 +1,6 @@
-// The command. This is the only module that reads or prints anything.
+// The command. This is the only module that prints anything.
 import cli
 import io
-import system { FileTime }
 import ./comparison { Comparison, TooLong }
 import ./display { Display, Hertz, PixelBytes, Pixels }
 import ./forecast { History }
@@ -37,11 +36,6 @@ Options is cli.Cli {
   max_memory as "--max-memory MIB",
   margin as "--margin MS"
 }
-
-const byte_order_mark = "\u{feff}"
-
-type Refused { line_number: Int, reason: recording.BadLine }
-type Changed {}
 
 // There's no report on part of a recording: it's made only once all of the input has been read,
 // with every line understood and no frame refused.
@@ -101,61 +95,11 @@ spec fn times_read() -> Int {
   recording.parse_line.calls.count(call => call.result is some(some(_)))
 }
 
-// Returns the input's size and when it was last written, or none for a pipe or a terminal. It asks
-// about the open file and not its name, since one that's replaced by mv is still read whole.
-fn version_of(opened: io.File?) -> (Int, FileTime)? {
-  // Standard input may be a file even though it can't be opened as one, as when a script has read
-  // its first line. If the system won't say, it's read like a pipe.
-  stat = if opened is some(file) {
-    file.stat()
-  } else {
-    try (io.stat("/dev/stdin") catch _ { none })
-  }
-
-  if stat.kind is :file { (stat.size, stat.modified) } else { none }
-}
-
-// Passes on each line without its LF, and returns whether the last one had one, which the
-// library's each_line doesn't tell.
-fn each_line<E>(take input: io.Reader, handle: fn([u8]) fails E) -> Bool {
-  var searched = 0  // How many buffered bytes have no LF, so a long line is only searched once.
-  while input.fill(searched + 1) > searched {
-    if input.buffered()[searched..].find('\n') is some(at) {
-      handle(input.buffered()[..searched + at])
-      input.skip(searched + at + 1)
-      searched = 0
-    } else {
-      searched = input.buffered().size
-    }
-  }
-
-  if searched > 0 { handle(input.buffered()) }
-  searched == 0
-}
-
 // Adds each frame to the comparison, and returns whether the last line had a line ending.
 fn add_recording(edit comparison: Comparison, file: cli.FileOrDash?, display: Display) -> Bool {
   claim if succeeds { comparison.frames == old comparison.frames + times_read() }
 
-  opened: io.File? = if file?.path() is some(path) { io.open(path) } else { io.open_stdin() }
-
-  // This has to come first, since a reader stops at the size that the file had when it was made.
-  version = version_of(opened)
-  input = if opened is some(source) { source.reader() } else { io.stdin() }
-  var line_number = 0
-  is_finished = each_line(input, line => {
-    line_number += 1
-    text = if line_number == 1 { line.strip_prefix(byte_order_mark) else line } else { line }
-    parsed = recording.parse_line(text) catch reason { fail Refused { line_number, reason } }
-    if parsed is some(time) { comparison.add(display.ticks(time)) }
-  }) catch e {
-    // A change can cause any other failure, as by making a bad line or shortening the file.
-    if version_of(opened) != version { fail Changed {} }
-    fail e
-  }
-
-  if version_of(opened) != version { fail Changed {} }
-  is_finished
+  recording.each_time(file?.path(), time => comparison.add(display.ticks(time)))
 }
 
 fn help_text(request: cli.Error) -> Text { request.help.map(line => "{line}\n").join("") }
@@ -195,10 +139,11 @@ fn main() -> u8 {
   choices = if options.search { search.searched } else { search.defaults }
   trials = choices.fixing(options.queue, options.history, options.margin).trials(display)
   var comparison = Comparison(trials, ticks_per_refresh)
-  is_finished = add_recording(edit comparison, options.file, display) catch e {
+  ends_with_lf = add_recording(edit comparison, options.file, display) catch e {
     return match e {
-      Refused(bad) => io.report(2, "framequeue: line {bad.line_number}: {bad.reason.message}")
-      Changed(_) => io.report(2, "framequeue: the recording changed while it was read")
+      recording.Refused(bad) =>
+        io.report(2, "framequeue: line {bad.line_number}: {bad.reason.message}")
+      recording.Changed(_) => io.report(2, "framequeue: the recording changed while it was read")
       TooLong(_) => io.report(2, "framequeue: the replay would last over 100 years")
       io.Error(reason) => io.report(2, "framequeue: {reason}")
     }
@@ -212,7 +157,7 @@ fn main() -> u8 {
     return io.report(3, "framequeue: the report was lost: {e}")
   }
 
-  if not is_finished {
+  if not ends_with_lf {
     Log.line(
       "framequeue: warning: the last line has no line ending, so the recording may be cut short"
     )
