@@ -5,6 +5,11 @@ import ./trial { Trial }
 import ./units { DrawTime, Period, Ticks }
 
 pub data TooLong {}
+
+pub TooLong is Shown {
+  fn text(self) -> LogLine { "the replay would last over 100 years" }
+}
+
 pub data Results { frames: Int, mean_draw_time: Ticks, outcomes: List<Outcome> }
 
 pub type Comparison {

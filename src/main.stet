@@ -1,14 +1,24 @@
 // The command. This is the only module that prints anything.
 import cli
 import io
-import ./comparison { Comparison, TooLong }
+import system
+import ./comparison { Comparison }
 import ./display { Display, Hertz, PixelBytes, Pixels }
 import ./forecast { History }
 import ./recommend { ShareLimit, Limits, MemoryLimit, TimeLimit }
 import ./recording
 import ./report
-import ./search { Margin, QueueBuffers }
+import ./search { Choices, Margin, QueueBuffers }
 import ./units { ticks_per_refresh }
+
+const program_name = "framequeue"
+
+table Exit      | code: u8 {
+  success       | 0
+  limits_missed | 1
+  refused       | 2  // cli.report gives this for a bad option too.
+  output_lost   | 3
+}
 
 // Replays a viewport's drawing times through several display buffer arrangements, and recommends
 // the one with the least pen lag that's smooth enough. Exits with 1 if none is.
@@ -35,6 +45,19 @@ Options is cli.Cli {
   max_judder as "--max-judder MS",
   max_memory as "--max-memory MIB",
   margin as "--margin MS"
+}
+
+fn Options.display(self) -> Display {
+  Display { hz: @hz, width: @width, height: @height, pixel_bytes: @pixel_bytes }
+}
+
+fn Options.limits(self) -> Limits {
+  Limits { freeze: @max_freeze, judder: @max_judder, share: @limit, memory: @max_memory }
+}
+
+fn Options.choices(self) -> Choices {
+  choices = if @search { search.searched } else { search.defaults }
+  choices.fixing(@queue, @history, @margin)
 }
 
 // There's no report on part of a recording: it's made only once all of the input has been read,
@@ -95,73 +118,61 @@ spec fn times_read() -> Int {
   recording.parse_line.calls.count(call => call.result is some(some(_)))
 }
 
-// Adds each frame to the comparison, and returns whether the last line had a line ending.
-fn add_recording(edit comparison: Comparison, file: cli.FileOrDash?, display: Display) -> Bool {
-  claim if succeeds { comparison.frames == old comparison.frames + times_read() }
-
-  recording.each_time(file?.path(), time => comparison.add(display.ticks(time)))
-}
-
-fn help_text(request: cli.Error) -> Text { request.help.map(line => "{line}\n").join("") }
-
 fn main() -> u8 {
   // Output that's lost always gives its own exit code.
   claim (result == 3) == (io.write_stdout failed)
 
-  options = cli.read<Options>("framequeue", prints_help: false) catch stop {
-    if stop.reason is not :help { return cli.report(stop) }
-    io.write_stdout(help_text(stop)) catch e {
-      return io.report(3, "framequeue: the help was lost: {e}")
-    }
-
-    return 0
+  options = cli.read<Options>(program_name, prints_help: false) catch stop {
+    return if stop.reason is :help { print_help(stop).code } else { cli.report(stop) }
   }
 
-  display = Display {
-    hz: options.hz,
-    width: options.width,
-    height: options.height,
-    pixel_bytes: options.pixel_bytes,
+  exit = print_report(options) catch refusal {
+    complain("{refusal}")
+    Exit.refused
   }
 
-  limits = Limits {
-    freeze: options.max_freeze,
-    judder: options.max_judder,
-    share: options.limit,
-    memory: options.max_memory,
-  }
+  exit.code
+}
 
-  if not recommend.fits(2, limits, display) {
-    least = display.printed_memory(2)
-    return io.report(2, "framequeue: --max-memory is too small: two buffers take {least} MiB")
-  }
+fn print_help(request: cli.Error) -> Exit {
+  if print("help", help_text(request)) { :success } else { :output_lost }
+}
 
-  choices = if options.search { search.searched } else { search.defaults }
-  trials = choices.fixing(options.queue, options.history, options.margin).trials(display)
-  var comparison = Comparison(trials, ticks_per_refresh)
-  ends_with_lf = add_recording(edit comparison, options.file, display) catch e {
-    return match e {
-      recording.Refused(bad) =>
-        io.report(2, "framequeue: line {bad.line_number}: {bad.reason.message}")
-      recording.Changed(_) => io.report(2, "framequeue: the recording changed while it was read")
-      TooLong(_) => io.report(2, "framequeue: the replay would last over 100 years")
-      io.Error(reason) => io.report(2, "framequeue: {reason}")
-    }
-  }
+fn help_text(request: cli.Error) -> Text { request.help.map(line => "{line}\n").join("") }
 
-  results =
-    comparison.finish() else return io.report(2, "framequeue: the recording has no drawing times")
+// If this fails, nothing has been printed, and the failure's text says why.
+fn print_report(options: Options) -> Exit {
+  display = options.display()
+  limits = options.limits()
+  recommend.check_memory(limits, display)
+
+  var comparison = Comparison(options.choices().trials(display), ticks_per_refresh)
+  ends_with_lf = add_recording(edit comparison, options.file?.path(), display)
+  results = comparison.finish() else fail recording.Refusal.empty
 
   best = recommend.best(results.outcomes, limits, display)
-  io.write_stdout(report.text(results, display, limits, best, options.search)) catch e {
-    return io.report(3, "framequeue: the report was lost: {e}")
-  }
+  text = report.text(results, display, limits, best, options.search)
+  if not print("report", text) { return :output_lost }
+  if not ends_with_lf { complain("warning: {recording.cut_warning}") }
 
-  if not ends_with_lf {
-    Log.line(
-      "framequeue: warning: the last line has no line ending, so the recording may be cut short"
-    )
-  }
-
-  if recommend.verdict(best, limits, display) is :met { 0 } else { 1 }
+  if recommend.verdict(best, limits, display) is :met { :success } else { :limits_missed }
 }
+
+// Adds each frame to the comparison, and returns whether the recording ends with LF.
+fn add_recording(edit comparison: Comparison, path: Path?, display: Display) -> Bool {
+  claim if succeeds { comparison.frames == old comparison.frames + times_read() }
+
+  recording.each_time(path, time => comparison.add(display.ticks(time)))
+}
+
+// Returns false if the text was lost, and says so.
+fn print(what: Str, text: Str) -> Bool {
+  io.write_stdout(text) catch e {
+    complain("the {what} was lost: {e}")
+    return false
+  }
+
+  true
+}
+
+fn complain(message: LogLine) { Log.line("{system.unquoted_line(program_name)}: {message}") }

@@ -75,11 +75,24 @@ pub fn needs(seen: Reading, limits: Limits, display: Display) -> Limits {
   }
 }
 
-pub fn fits(buffers: BufferCount, limits: Limits, display: Display) -> Bool {
+fn fits(buffers: BufferCount, limits: Limits, display: Display) -> Bool {
   claim result == has_room_for(buffers, limits, display)
 
   most = limits.memory else return true
   display.printed_memory(buffers) <= most
+}
+
+pub data TooLittleMemory { needed: PrintedMib }
+
+pub TooLittleMemory is Shown {
+  fn text(self) -> LogLine { "--max-memory is too small: two buffers take {@needed} MiB" }
+}
+
+// Fails unless two buffers fit. Every run has a trial with two, so its best one then fits too.
+pub fn check_memory(limits: Limits, display: Display) {
+  claim succeeds == has_room_for(2, limits, display)
+
+  if not fits(2, limits, display) { fail TooLittleMemory { needed: display.printed_memory(2) } }
 }
 
 pub fn verdict(outcome: Outcome, limits: Limits, display: Display) -> Verdict {

@@ -11,8 +11,20 @@ pub table BadLine | message: LogLine {
   lone_return     | "lines have to end with LF or CR LF, and not with CR alone"
 }
 
-pub data Refused { line_number: Int, reason: BadLine }
-pub data Changed {}
+pub type Refusal = bad_line(number: Int, reason: BadLine) | changed | empty
+
+pub Refusal is Shown {
+  fn text(self) -> LogLine {
+    match self {
+      :bad_line(number, reason) => "line {number}: {reason.message}"
+      :changed => "the recording changed while it was read"
+      :empty => "the recording has no drawing times"
+    }
+  }
+}
+
+pub const cut_warning: LogLine =
+  "the last line has no line ending, so the recording may be cut short"
 
 // Passes on each time in the file, or in standard input if there's no path. Returns whether the
 // recording ends with LF. If this fails, the times that were passed on can't be trusted.
@@ -29,7 +41,7 @@ pub fn each_time<E>(path: Path?, handle: fn(RecordedTime) fails E) -> Bool {
 }
 
 fn refuse_if_changed(input: Source) {
-  if input.has_changed() { fail Changed {} }
+  if input.has_changed() { fail Refusal.changed }
 }
 
 fn parse_lines<E>(input: Source, handle: fn(RecordedTime) fails E) -> Bool {
@@ -37,7 +49,7 @@ fn parse_lines<E>(input: Source, handle: fn(RecordedTime) fails E) -> Bool {
   input.split_at_lf(line => {
     line_number += 1
     text = if line_number == 1 { line.strip_prefix(byte_order_mark) else line } else { line }
-    parsed = parse_line(text) catch reason { fail Refused { line_number, reason } }
+    parsed = parse_line(text) catch reason { fail Refusal.bad_line(line_number, reason) }
     if parsed is some(time) { handle(time) }
   })
 }
