@@ -21,7 +21,7 @@ pub data Limits {
   memory: MemoryLimit? = none,
 }
 
-// How an outcome stands against all the limits. One that's too big is so however smooth it is.
+// How an outcome stands against all the limits. If it's too big, its smoothness isn't judged.
 pub type Verdict = met | missed | too_big
 
 // All the limits in the user's own terms, with none of the code's rounding.
@@ -99,6 +99,9 @@ pub fn verdict(outcome: Outcome, limits: Limits, display: Display) -> Verdict {
   claim (result is :met) == is_within(outcome, limits, display)
   claim (result is :too_big) == not has_room_for(outcome.trial.buffers, limits, display)
 
+  // Someone who allows no repeats is never sent to an arrangement that had one.
+  claim if limits.share == 0 and result is :met { outcome.seen.repeats == 0 }
+
   if not fits(outcome.trial.buffers, limits, display) { return :too_big }
   if needs(outcome.seen, limits, display) == limits { :met } else { :missed }
 }
@@ -150,11 +153,6 @@ pub fn best(outcomes: [Outcome], limits: Limits, display: Display) -> Outcome {
     if is_within(other, limits, display) {
       is_within(result, limits, display) and result.seen.mean_delay <= other.seen.mean_delay
     }
-  }
-
-  // Someone who allows no repeats is never sent to an arrangement that had one.
-  claim if limits.share == 0 and is_smooth_enough(result.seen, limits, display) {
-    result.seen.repeats == 0
   }
 
   outcomes.min_by(outcome => rank(outcome, limits, display)) else panic("there are outcomes")
