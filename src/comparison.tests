@@ -8,6 +8,13 @@ import ./trial { Arrangement }
 type ShortTime = Int where 0 <= it <= 25
 type Short = Int where 1 <= it <= 12
 
+fn results_of(trials: [Trial], times: [Int], period: Period) -> Results {
+  var comparison = Comparison(trials, period)
+  for time in times { comparison.add(time) }
+
+  comparison.finish() else panic("there are frames")
+}
+
 test "every arrangement matches the model" (
   first: ShortTime,
   rest: List<ShortTime>,
@@ -40,15 +47,8 @@ test "a trial has the same outcome alone as it has among others" (
     Trial(each.arrangement, each.queue, LateStart { history: each.history, margin: each.margin })
   })
 
-  expect outcomes(trials, times, period)
-    == trials.flat_map(trial => outcomes([trial], times, period))
-}
-
-fn outcomes(trials: [Trial], times: [Int], period: Period) -> List<Outcome> {
-  var comparison = Comparison(trials, period)
-  for time in times { comparison.add(time) }
-
-  (comparison.finish() else panic("there are frames")).outcomes
+  expect results_of(trials, times, period).outcomes
+    == trials.flat_map(trial => results_of([trial], times, period).outcomes)
 }
 
 test "a recording that would overflow the clock is refused" {
@@ -67,12 +67,9 @@ fn five_trials(queue: BufferCount, late: LateStart) -> List<Trial> {
 
 fn expect_model(times: [Int], period: Period, queue_buffers: BufferCount, late: model.Late) {
   trials = five_trials(queue_buffers, LateStart { history: late.history, margin: late.margin })
-  var comparison = Comparison(trials, period)
-  for time in times { comparison.add(time) }
-
   two = model.Rules { period, buffers: 2 }
   queue = model.Rules { ..two, buffers: queue_buffers }
-  expect comparison.finish() == Results {
+  expect results_of(trials, times, period) == Results {
     frames: times.size,
     mean_draw_time: times.sum() / times.size,
     outcomes: [

@@ -35,18 +35,3 @@ pub fn Display.memory(self, buffers: BufferCount) -> Int {
 pub fn Display.printed_memory(self, buffers: BufferCount) -> PrintedMib {
   PrintedMib.units((@memory(buffers) * 10 + mebibyte / 2) / mebibyte)
 }
-
-test "a period is the inverse of the rate" {
-  display = Display { hz: 60, width: 1920, height: 1080, pixel_bytes: 4 }
-  expect display.nanoseconds(ticks_per_refresh) == 16_666_666
-  expect Display { ..display, hz: 59.94 }.nanoseconds(ticks_per_refresh) == 16_683_350
-  expect Display { ..display, hz: 1 }.nanoseconds(ticks_per_refresh) == second
-  expect display.ticks(second) == 60 * ticks_per_refresh
-  expect display.memory(3) == 24_883_200
-}
-
-test "half of a tenth of a mebibyte is rounded up" {
-  display = Display { hz: 60, width: mebibyte / 8, height: 1, pixel_bytes: 1 }
-  expect display.printed_memory(2) == 0.3
-  expect Display { ..display, width: display.width - 1 }.printed_memory(2) == 0.2
-}

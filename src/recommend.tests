@@ -1,7 +1,6 @@
+import ./display { screen }
 import ./forecast { LateStart }
 import ./trial { Arrangement, Trial }
-
-const screen = Display { hz: 60, width: 1920, height: 1080, pixel_bytes: 4 }
 
 fn outcome(
   arrangement: Arrangement,

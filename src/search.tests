@@ -1,4 +1,4 @@
-const screen = Display { hz: 60, width: 1920, height: 1080, pixel_bytes: 4 }
+import ./display { screen }
 
 fn counts(choices: Choices) -> List<Int> {
   trials = choices.trials(screen)

@@ -6,6 +6,15 @@ expect_line() {
   tr -s ' ' < out | grep -qxF -- "$1" || { echo "expected '$1' in:"; cat out; exit 1; }
 }
 
+# Runs the program with the arguments after $1, and fails unless its exit code is $1.
+expect_exit() {
+  expected=$1
+  shift
+  code=0
+  "$PROGRAM" "$@" || code=$?
+  test "$code" = "$expected"
+}
+
 # Ten million frames, through a pipe. Each thousandth one takes one and a half refreshes.
 awk 'BEGIN { for (i = 0; i < 10000000; i++) print (i % 1000 == 500 ? 15 : 2) }' |
   "$PROGRAM" --hz 100 --limit 0 > out
@@ -33,16 +42,12 @@ expect_line 'queue 876001 0 0 16 15625000000.0 MiB'
 expect_line 'Recommended: double buffer'
 
 # The most memory that can be given is too little for that viewport.
-code=0
-"$PROGRAM" $largest --max-memory 1000000 hours > out 2>&1 || code=$?
-test "$code" = 2
+expect_exit 2 $largest --max-memory 1000000 hours > out 2>&1
 expect_line 'framequeue: --max-memory is too small: two buffers take 1953125000.0 MiB'
 
 # One more frame is refused.
 echo 1 >> hours
-code=0
-"$PROGRAM" $largest hours > out 2>&1 || code=$?
-test "$code" = 2
+expect_exit 2 $largest hours > out 2>&1
 expect_line 'framequeue: the replay would last over 100 years'
 
 # A warning that can't be written changes neither the report nor the exit code.
@@ -53,7 +58,5 @@ printf 4 | "$PROGRAM" > out 2>&-
 cmp out whole
 
 # Help that's written to a full disk is lost, as a report would be.
-code=0
-"$PROGRAM" --help > /dev/full 2> out || code=$?
-test "$code" = 3
+expect_exit 3 --help > /dev/full 2> out
 expect_line 'framequeue: the help was lost: "standard output": the disk is full'
