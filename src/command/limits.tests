@@ -63,14 +63,18 @@ test "all three limits can be offered, freeze first" with scenarios {
 }
 
 test "a limit that would be refused isn't offered" with scenarios {
+  advice = """
+    No arrangement has at most 2.00% of refreshes repeated and 50.00 ms of freeze.
+    The smoothest needs more than --max-freeze allows: double buffer, late start
+    """
+
+  // An hour is a whole number of refreshes at 60 Hz, but not at this rate.
   hours = "3600000\n".repeat(6)
+  expect run("--hz 59.999 --max-freeze 50", hours)
+    == reported("hour_long_frames.txt", advice, exit_code: 1)
+
   at_most = run("--hz 60 --limit 100 --max-freeze 50", hours)
   expect at_most.stdout.ends_with("needs --max-freeze 3600000.00: double buffer\n")
-
-  // An hour isn't a whole number of these refreshes.
-  beyond = run("--hz 59.999 --max-freeze 50", hours)
-  expect beyond.exit_code == 1
-  expect beyond.stdout.contains("The smoothest needs more than --max-freeze allows: ")
 }
 
 // Checks that the offered limits recommend the trial that's named with them, and that none of them

@@ -1,6 +1,6 @@
 // A report's layout, and the timing behind its figures.
 import server/scenarios
-import ../main { ShortMs, recording_of, reported, run }
+import ../main { ShortMs, recording_of, reported, row_words, run }
 
 // The numbers here were worked out by hand.
 test "the whole report" with scenarios {
@@ -11,6 +11,31 @@ test "the whole report" with scenarios {
 
   options = "--limit 25 --hz 100 --width 1024 --height 512 --pixel-bytes 8"
   expect run(options, recording_of([2, 2, 2, 15, 2, 2])) == reported("by_hand.txt", advice)
+}
+
+test "one frame is enough for a report, and a slow first frame isn't a freeze" with scenarios {
+  advice = """
+    Recommended: double buffer
+    Its delay of 400.00 ms is the lowest with at most 2.00% of refreshes repeated and 20.00 ms of freeze.
+    """
+
+  expect run("--pixel-bytes 1 --max-freeze 20", "400\n") == reported("one_frame.txt", advice)
+}
+
+test "a long queue's delay looks too low on a short recording" with scenarios {
+  advice = """
+    Recommended: double buffer, late start
+    Its delay of 6.06 ms is the lowest with at most 2.00% of refreshes repeated.
+    """
+
+  options = "--queue 16 --history 1 --margin 0.5"
+  short = run("{options} short.txt", files: [("short.txt", "5\n".repeat(20))])
+  expect short == reported("short_recording.txt", advice)
+  expect row_words(short.stdout, 1).join(" ").starts_with("queue 45.83 ms 75.00 ms")
+
+  // README.md says where it settles, which is its worst delay here.
+  long = run(options, "5\n".repeat(400))
+  expect row_words(long.stdout, 1).join(" ").starts_with("queue 243.65 ms 250.00 ms")
 }
 
 test "a frame that takes a whole number of refreshes doesn't need one more" with scenarios {

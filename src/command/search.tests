@@ -39,6 +39,17 @@ test "a search that meets no limit gives the smoothest trial's settings" with sc
     == reported("search_missed.txt", advice, exit_code: 1)
 }
 
+test "a search's offer can come with all three settings" with scenarios {
+  advice = """
+    No arrangement has at most 0.00% of refreshes repeated and 1.00 ms of judder.
+    The smoothest needs --max-judder 3.21: queue, late start
+    Settings: --queue 3 --history 3 --margin 0
+    """
+
+  expect run("--search --hz 100 --limit 0 --max-judder 1", "15\n2\n2\n".repeat(10))
+    == reported("search_late_queue.txt", advice, exit_code: 1)
+}
+
 test "a search gives no settings for an arrangement that uses none" with scenarios {
   advice = """
     Recommended: mailbox
