@@ -45,8 +45,7 @@ A trial is one arrangement with one choice of settings, in a plain run or in a s
 - A slow frame belongs to a frame, and not to a moment: every trial draws each recorded time once,
   in order.
 - The first frame has no prediction, so it begins at once.
-- A replay ends at the first refresh once the last frame is finished. Frames that are still queued
-  then are pending, and have no delay measured.
+- A replay ends at the first refresh once the last frame is finished.
 
 ### Figures
 - Mean delays are compared to a trillionth of a refresh, though they're printed to 0.01 ms.

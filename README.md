@@ -4,6 +4,20 @@ A modeling program can report a high frame rate and still feel sluggish, because
 buffers before they're shown. framequeue replays recorded drawing times through five arrangements of
 display buffers, and recommends the one with the least pen lag that's smooth enough.
 
+- A **double buffer** has one buffer on screen, and begins the next frame when the other is free.
+- A **queue** does the same with more buffers, three by default. Finished frames wait their turn.
+- A **mailbox** has three buffers. Drawing never waits, and a finished frame replaces one that's
+  waiting.
+- The double buffer and the queue are also tried with a **late start**, which predicts how long a
+  frame will take and begins it as late as it can, so that the pen is read later.
+
+## Getting a recommendation
+A recording has one drawing time on each line, in milliseconds, and `#` begins a comment. Record how
+long each frame took to draw, without any wait for the display.
+
+From the project's top folder, this builds the program and runs it on a sample recording. It allows
+1% of the display's refreshes to repeat a frame.
+
     stet build -o tmp/framequeue
     tmp/framequeue examples/sculpt.txt --limit 1
 
@@ -34,73 +48,50 @@ That prints:
     Recommended: mailbox
     Its delay of 8.23 ms is the lowest with at most 1.00% of refreshes repeated.
 
-A recording has one drawing time on each line, in milliseconds, and `#` begins a comment. Record how
-long each frame took to draw, without any wait for the display. With no file, it reads standard
-input. Ten million frames take about two seconds, and aren't kept in memory.
+The first table says how quick and how smooth each arrangement was, and whether it met your limits.
+The second says what became of the frames. A frame is *discarded* if a newer one replaced it before
+it was shown, and *pending* if it was still waiting when the replay ended.
 
-`--help` lists the options, for the limits, the search, the refresh rate, the viewport's size, the
-queue's length and the prediction.
+With no file, framequeue reads standard input. Ten million frames take about two seconds, and aren't
+kept in memory. Give your display's refresh rate with `--hz`, and your viewport's size with
+`--width`, `--height` and `--pixel-bytes`. `--help` lists all the options.
 
 It exits with 0 if it recommends an arrangement, 1 if none meets the limits, 2 for a bad option or
 recording or too little memory for two buffers, and 3 if the report or the help couldn't be written.
 
-## A recording that isn't whole
-A file that's saved over, added to, shortened or emptied while it's read is refused, whether it's
-named or redirected with `<`:
-
-    framequeue: the recording changed while it was read
-
-One that's replaced by `mv` gets the report on the whole old recording. Pipes and terminals are read
-to their end.
-
-A change is noticed by the file's size and modification time, from just before it's read to just
-after. So `touch` counts as a change, and these aren't noticed:
-- One that leaves both as they were. That can be so of a `cp -p` from a file with the same size and
-  time, a write through a memory mapping, a write that was already under way, or one within a tick
-  of the disk's clock after the last (a few milliseconds, or 2 s on FAT).
-- One that a network disk hasn't yet heard about from another machine.
-- One to a file that reaches framequeue through a pipe, as from `cat`.
-- On a system with no /dev/stdin, one to a redirected file that was already partly read, or that's
-  open for writing too.
-
-A recorder that's still running isn't noticed either, unless it writes while the file is read. To
-get a report on what it has written so far, pipe in the lines that it has finished:
-
-    head -n "$(wc -l < take.txt)" take.txt | tmp/framequeue
-
-If a recording gets a report and its last byte isn't LF, this goes to standard error:
-
-    framequeue: warning: the last line has no line ending, so the recording may be cut short
-
-The last line still counts, and the report and the exit code are the same. A cut between lines isn't
-noticed.
-
-## Limits
-- `--limit PERCENT` is the share of refreshes that may repeat a frame, 2 by default.
-- `--max-freeze MS` and `--max-judder MS` are off unless given. They take 0 to 3600000, with two
-  decimals at most.
+## Setting your limits
+- `--limit PERCENT` is the share of refreshes that may repeat a frame, which is 2 by default.
+- `--max-freeze MS` and `--max-judder MS` limit the freeze and the judder. They're off unless given,
+  and take 0 to 3600000, with two decimals at most.
 - `--max-memory MIB` is the graphics memory that you can spare for the buffers. It's off unless
   given, and takes 0 to 1000000, with one decimal at most.
 
-A figure meets its limit if, as printed, it's no greater. Of the trials that meet all the limits,
-the one with the lowest mean delay is recommended. If none does, the report offers the limits that
-the smoothest needs raised. That's the one that needs the least freeze, then the least judder, then
-the least share of repeats. Ties go to the lowest mean delay, fewest buffers, first arrangement,
-shortest history and smallest margin. If it needs more than 3600000 ms of freeze or judder, no
-limits are offered. The report says `The smoothest needs more than --max-freeze allows: queue`, or
-names `--max-judder`.
+A *trial* is one arrangement with one choice of settings, so the run above has five. A figure meets
+its limit if, as printed, it's no greater. Of the trials that meet all the limits, the one with the
+lowest mean delay is recommended.
 
-Memory is never raised, so the smoothest is chosen from the trials that fit. A row that doesn't fit
-says `too big`, however smooth it is. If even two buffers don't fit, there's no report, and the
-message says what they take. This rules out a mailbox of 189.8 MiB:
+A trial *fits* if its memory, rounded to 0.1 MiB, is within `--max-memory`. A row that doesn't fit
+says `too big`, however smooth it is. This rules out a mailbox of 189.8 MiB:
 
     tmp/framequeue examples/sculpt.txt --width 3840 --height 2160 --pixel-bytes 8 --max-memory 150
 
-**The mailbox's shorter replay can overstate its share.** `--limit` is a share of each trial's own
-refreshes. A mailbox never waits, so it gets through a recording in fewer of them, and the same
-hitches are a larger share. That's unfair to it if your hitches come by the clock, as autosaves do.
+If no trial meets the limits, the report names the *smoothest*, and offers the limits that it needs
+raised. That's the trial that needs the least freeze, then the least judder, then the least share of
+repeats. Memory is never raised, so the smoothest is chosen from the trials that fit.
+
+    tmp/framequeue examples/sculpt.txt --max-judder 0.1
+
+That report ends with an offer:
+
+    No arrangement has at most 2.00% of refreshes repeated and 0.10 ms of judder.
+    The smoothest needs --max-judder 0.20: queue
 
 ## Searching for settings
+There are three settings. `--queue` is the number of buffers in a queue, counting the one on screen.
+`--history` and `--margin` steer a late start. A frame aims for the first refresh that it could make
+if it were as fast as the fastest of the last `--history` frames. It begins just early enough for
+the slowest of them plus `--margin` milliseconds, or at once if that's already past.
+
 `--search` tries each arrangement with every combination of the settings that it uses, which makes
 105 trials. A setting that you give is fixed at your value.
 
@@ -149,25 +140,25 @@ miss them on the next. Try them on another recording, without `--search`, before
 A search reads its input once, and its memory doesn't grow with the recording. An hour's 216,000
 frames take about a second.
 
-## The arrangements
-- **Double buffer:** one buffer is on screen, and the next frame begins when the other is free.
-- **Queue:** the same with `--queue` buffers. Finished frames wait their turn.
-- **Mailbox:** three buffers. Drawing never waits, and a finished frame replaces one that's waiting.
-- **Late start,** with two buffers or the queue: a frame aims for the first refresh that it could
-  make if it were as fast as the fastest of the last `--history` frames. It begins just early enough
-  for the slowest of them plus `--margin`, or at once if that's already past.
+## Before you rely on a report
+**The delay leaves out the tablet's and the panel's own lag.** It runs from the start of a frame,
+which is when the pen is read, to the refresh that shows it.
 
-A late start may cost a later frame its refresh, since a frame that waits also finishes later. With
-400 frames of 17 ms at 60 Hz, the queue repeats 1.72%, and the late queue 19.84%.
+**A long queue's delay looks too low on a very short recording,** because pending frames aren't
+measured. With `--queue 16`, 20 frames of 5 ms show 45.83 ms, though that queue settles at 250 ms.
 
-The pen is read as a frame begins. The delay leaves out the tablet's and the panel's own lag.
+**The mailbox's shorter replay can overstate its share.** `--limit` is a share of each trial's own
+refreshes. A mailbox never waits, so it gets through a recording in fewer of them, and the same
+hitches are a larger share. That's unfair to it if your hitches come by the clock, as autosaves do.
 
-## How it's checked
-A *trial* is one arrangement with one choice of settings. The *best* trial is the one that a report
-recommends, or else calls the smoothest. A trial *fits* if its memory, rounded to 0.1 MiB, is within
-`--max-memory`.
+**A late start may cost a later frame its refresh,** since a frame that waits also finishes later.
+With 400 frames of 17 ms at 60 Hz, the queue repeats 1.72% of refreshes, and the late queue 19.84%.
 
-**Proved,** for every recording and every trial:
+## What's proved and what's only tested
+Here the *best* trial is the one that a report recommends, or else calls the smoothest.
+
+### Proved
+These hold for every recording and every trial.
 - **Buffers.** A buffer is free whenever a frame begins. It's never drawn into while it's on screen,
   or while it holds a waiting frame.
 - **When frames appear.** They appear in order, only at refreshes, one at most at each, and never
@@ -197,23 +188,71 @@ recommends, or else calls the smoothest. A trial *fits* if its memory, rounded t
 
 src/timeline.stet defines the rules about time, and `measures` in src/meter.stet the measurements.
 
-**Only tested.** The proofs start at the parsed times and the settings, and stop at the values that
-the report is written from. Tests cover the rest:
-- That every line reaches the parser, what a line means, and that a good recording is accepted.
-- That a file which changes while it's read is refused, and one which doesn't is accepted.
-- The warning about a missing line ending, and that it changes nothing else.
-- That the options reach the limits and the replay, the refresh rate among them, and each
-  arrangement's number of buffers and way of using them.
-- The worst delay and the mean drawing time. Whole results are compared with a separate model that
-  steps through every tick of a clock.
-- That a search tries every combination and keeps the settings that were given. That each row is its
-  arrangement's best trial, and has the figures that its settings give without a search.
-- The order in which limits and ties rank, the memory figures, the other exit codes and the report's
-  text. That includes recommending the best trial just when it meets the limits, and otherwise
-  printing the ones that it needs.
-- That `--max-memory` is accepted if two buffers fit, which rows say `too big`, and that only the
-  closing sentence changes if every trial fits.
+### Only tested
+The proofs start at the parsed times and the settings, and stop at the values that the report is
+written from. Tests cover the rest.
+- **Reading.** Every line reaches the parser and is rightly understood, and a good recording is
+  accepted. A file that changes while it's read is refused, and one that doesn't is accepted. A
+  missing line ending gets its warning, which changes nothing else.
+- **Options.** They reach the limits and the replay, the refresh rate among them. Each arrangement
+  has the right number of buffers, and uses them in the right way.
+- **Other figures.** The worst delay, the mean drawing time and the memory are right. A replay's
+  whole results are compared with a separate model that steps through every tick of a clock.
+- **Searches.** A search tries every combination and keeps the settings that were given. Each row is
+  its arrangement's best trial, and has the figures that its settings give without a search.
+- **The report.** Limits and ties rank in the order that this page gives, and the report's text and
+  the other exit codes are right. It recommends the best trial just when that meets the limits, and
+  otherwise prints the ones that it needs.
+- **The limit on memory.** `--max-memory` is accepted if two buffers fit, the right rows say
+  `too big`, and only the closing sentence changes if every trial fits.
 
-**Checked as it runs:** that no arithmetic overflows, and that each late start has a record of its
-latest frames. If a check failed, the program would stop with no report. The proofs are about the
-runs in which none fails. A script tries the longest replay that's allowed.
+### Checked as it runs
+The program checks that no arithmetic overflows, and that each late start has a record of its latest
+frames. If a check failed, it would stop with no report. The proofs are about the runs in which none
+fails. A script tries the longest replay that's allowed.
+
+### Running the checks
+`stet prove --thorough` checks the proofs, and `stet test --thorough --scripts` runs the tests. Most
+modules have their tests beside them. Those of the whole command are in src/command/, by subject,
+and the scripts in test/ try the built program.
+
+## Rare cases
+### Ties, and limits that can't be met
+Ties go to the lowest mean delay, then the fewest buffers, the first arrangement, the shortest
+history and the smallest margin.
+
+If the smoothest trial needs more than 3600000 ms of freeze or judder, no limits are offered. The
+report says `The smoothest needs more than --max-freeze allows: queue`, or names `--max-judder`.
+
+If even two buffers don't fit, there's no report, and the message says what they take.
+
+### A recording that isn't whole
+A file that's saved over, added to, shortened or emptied while it's read is refused, whether it's
+named or redirected with `<`:
+
+    framequeue: the recording changed while it was read
+
+One that's replaced by `mv` gets the report on the whole old recording. Pipes and terminals are read
+to their end.
+
+A change is noticed by the file's size and modification time, from just before it's read to just
+after. So `touch` counts as a change, and a change isn't noticed in these cases:
+- It leaves both as they were. That can be so of a `cp -p` from a file with the same size and time,
+  a write through a memory mapping, a write that was already under way, or one within a tick of the
+  disk's clock after the last (a few milliseconds, or 2 s on FAT).
+- It was made on another machine, and the network disk hasn't yet heard about it.
+- The file reaches framequeue through a pipe, as from `cat`.
+- The system has no /dev/stdin, and a redirected file was already partly read, or is open for
+  writing too.
+
+A recorder that's still running isn't noticed either, unless it writes while the file is read. To
+get a report on what it has written so far, pipe in the lines that it has finished:
+
+    head -n "$(wc -l < take.txt)" take.txt | tmp/framequeue
+
+If a recording gets a report and its last byte isn't LF, this goes to standard error:
+
+    framequeue: warning: the last line has no line ending, so the recording may be cut short
+
+The last line still counts, and the report and the exit code are the same. A cut between lines isn't
+noticed.
