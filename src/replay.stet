@@ -182,6 +182,7 @@ fn Replay.begin_frame(edit self, begin: Ticks, time: DrawTime) {
     periods_between(showing.at, @next_refresh, @period)
   }
 
+  // Its buffer was free and every flip so far is past, so it isn't drawing into the screen.
   proof timeline.safe_to_begin(@drawings, @meter.showings, drawing)
   @drawings = proof_only(@drawings + [drawing])
 }
